@@ -1,0 +1,69 @@
+// Finds the shallowest levels for one pipe.
+import ./network { GroundPoint, Levels, Pipe }
+import ./rules { has_permitted_slope, is_acceptable, is_below, is_covered }
+import ./units { Distance }
+
+// Lays a pipe that starts no higher than `ceiling`. Its downstream end is as high as it can be,
+// since that's all the next pipe sees, and then so is its upstream end.
+pub fn lay(pipe: Pipe, ceiling: Int) -> Levels {
+  claim result.start <= ceiling and is_acceptable(pipe, result.start, result.end)
+  claim result.end < result.start
+  claim every start: Int, end: Int {
+    if start <= ceiling and is_acceptable(pipe, start, end) {
+      end < result.end or (end == result.end and start <= result.start)
+    }
+  }
+
+  least_fall = pipe.size.flattest.least_fall(pipe.length)
+  greatest_fall = pipe.size.steepest.greatest_fall(pipe.length)
+  top = min(ceiling, pipe.from.ground - pipe.cover - pipe.height())
+
+  var best = highest_with_fall(pipe, top, least_fall)
+  for fall in least_fall + 1..greatest_fall + 1 {
+    invariant best.start <= top and is_acceptable(pipe, best.start, best.end)
+    invariant least_fall <= best.start - best.end < fall
+    invariant every start: Int, end: Int {
+      if start <= top and least_fall <= start - end < fall and is_covered(pipe, start, end) {
+        end < best.end or (end == best.end and start <= best.start)
+      }
+    }
+
+    if top - fall < best.end { break }  // This fall and all greater ones would end lower.
+    levels = highest_with_fall(pipe, top, fall)
+    if levels.end >= best.end { best = levels }
+  }
+
+  best
+}
+
+// Lowers a pipe with this fall from `top` until nothing is in its way.
+fn highest_with_fall(pipe: Pipe, top: Int, fall: Distance) -> Levels {
+  proved require is_below(pipe, top, top, 0, pipe.from.ground - pipe.cover)
+  claim result.start <= top and result.end == result.start - fall
+  claim is_covered(pipe, result.start, result.end)
+  claim every start: Int, end: Int {
+    if start <= top and start - end == fall and is_covered(pipe, start, end) {
+      start <= result.start
+    }
+  }
+
+  var start = min(top, pipe.to.ground - pipe.cover - pipe.height() + fall)
+  for point in pipe.surveyed {
+    start = min(start, highest_start_under_ground(pipe, fall, point))
+  }
+
+  Levels { start, end: start - fall }
+}
+
+fn highest_start_under_ground(pipe: Pipe, fall: Distance, point: GroundPoint) -> Int {
+  highest_start_below(pipe, fall, point.at, point.level - pipe.cover)
+}
+
+// The highest start that keeps the outside top of the pipe at or below `level`, at distance `at`.
+fn highest_start_below(pipe: Pipe, fall: Distance, at: Distance, level: Int) -> Int {
+  claim every start: Int {
+    is_below(pipe, start, start - fall, at, level) == (start <= result)
+  }
+
+  level - pipe.height() + fall * at / pipe.length
+}

@@ -1,0 +1,35 @@
+// What the engineer gives: manholes, pipes and her limits. Nothing here has been designed yet.
+import ./units { Distance, Length, Level, Slope }
+
+pub data Manhole { name: Text, ground: Level }
+
+// `bore` is the inside diameter.
+pub data PipeSize { bore: Length, wall: Distance, flattest: Slope, steepest: Slope }
+
+// `at` is measured on plan from the pipe's upstream manhole, as every distance along a pipe is.
+pub data GroundPoint { at: Distance, level: Level }
+
+pub data Pipe {
+  from: Manhole,
+  to: Manhole,
+  length: Length,
+  size: PipeSize,
+  cover: Distance,                   // the least soil over the outside of the pipe
+  surveyed: List<GroundPoint> = [],  // the ground between the manholes, from upstream
+} where size.flattest.least_fall(length) <= size.steepest.greatest_fall(length)
+
+// The ground over the pipe, from manhole to manhole. It's straight between these points.
+pub fn Pipe.ground(self) -> List<GroundPoint> {
+  var points: List<GroundPoint> = [GroundPoint { at: 0, level: @from.ground }]
+  points.extend(@surveyed)
+  points.push(GroundPoint { at: @length, level: @to.ground })
+  points
+}
+
+// The height of the outside top of the pipe above its invert.
+pub fn Pipe.height(self) -> Int { @size.bore + @size.wall }
+
+// Where a pipe is laid: the level of its invert, which is its inside bottom, at each end.
+pub data Levels { start: Int, end: Int }
+
+pub fn Levels.fall(self) -> Int { @start - @end }
