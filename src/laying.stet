@@ -1,6 +1,6 @@
 // Finds the shallowest levels for one pipe.
-import ./network { GroundPoint, Levels, Pipe }
-import ./rules { has_permitted_slope, is_acceptable, is_below, is_covered }
+import ./network { Crossing, GroundPoint, Levels, Pipe }
+import ./rules { is_above, is_acceptable, is_below, is_clear, is_covered, misses }
 import ./units { Distance }
 
 // Lays a pipe that starts no higher than `ceiling`. Its downstream end is as high as it can be,
@@ -23,7 +23,7 @@ pub fn lay(pipe: Pipe, ceiling: Int) -> Levels {
     invariant best.start <= top and is_acceptable(pipe, best.start, best.end)
     invariant least_fall <= best.start - best.end < fall
     invariant every start: Int, end: Int {
-      if start <= top and least_fall <= start - end < fall and is_covered(pipe, start, end) {
+      if start <= top and least_fall <= start - end < fall and is_clear(pipe, start, end) {
         end < best.end or (end == best.end and start <= best.start)
       }
     }
@@ -40,11 +40,9 @@ pub fn lay(pipe: Pipe, ceiling: Int) -> Levels {
 fn highest_with_fall(pipe: Pipe, top: Int, fall: Distance) -> Levels {
   proved require is_below(pipe, top, top, 0, pipe.from.ground - pipe.cover)
   claim result.start <= top and result.end == result.start - fall
-  claim is_covered(pipe, result.start, result.end)
+  claim is_clear(pipe, result.start, result.end)
   claim every start: Int, end: Int {
-    if start <= top and start - end == fall and is_covered(pipe, start, end) {
-      start <= result.start
-    }
+    if start <= top and start - end == fall and is_clear(pipe, start, end) { start <= result.start }
   }
 
   var start = min(top, pipe.to.ground - pipe.cover - pipe.height() + fall)
@@ -52,7 +50,40 @@ fn highest_with_fall(pipe: Pipe, top: Int, fall: Distance) -> Levels {
     start = min(start, highest_start_under_ground(pipe, fall, point))
   }
 
+  // Going under one crossing can run the pipe into another, but never into the same one again.
+  loop {
+    invariant start <= top and is_covered(pipe, start, start - fall)
+    invariant every other: Int, end: Int {
+      if other <= top and other - end == fall and is_clear(pipe, other, end) { other <= start }
+    }
+
+    crossing = pipe.crossings.first_where(other => hits(pipe, start, fall, other)) else break
+    start = highest_start_under_crossing(pipe, fall, crossing)
+  }
+
   Levels { start, end: start - fall }
+}
+
+// Whether the pipe is too close to the crossing, or on a side of it that isn't allowed.
+pub fn hits(pipe: Pipe, start: Int, fall: Distance, crossing: Crossing) -> Bool {
+  claim result == not misses(pipe, start, start - fall, crossing)
+
+  start > highest_start_under_crossing(pipe, fall, crossing)
+    and (crossing.must_pass_under or start < lowest_start_over_crossing(pipe, fall, crossing))
+}
+
+pub fn highest_start_under_crossing(pipe: Pipe, fall: Distance, crossing: Crossing) -> Int {
+  highest_start_below(pipe, fall, crossing.near_edge, crossing.bottom() - crossing.clearance)
+}
+
+pub fn lowest_start_over_crossing(pipe: Pipe, fall: Distance, crossing: Crossing) -> Int {
+  claim every start: Int {
+    is_above(pipe, start, start - fall, crossing.far_edge, crossing.top + crossing.clearance)
+      == (start >= result)
+  }
+
+  fall_so_far = (fall * crossing.far_edge).ceil_div(pipe.length)
+  crossing.top + crossing.clearance + pipe.size.wall + fall_so_far
 }
 
 fn highest_start_under_ground(pipe: Pipe, fall: Distance, point: GroundPoint) -> Int {

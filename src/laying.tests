@@ -1,5 +1,5 @@
 import ./network { PipeSize }
-import ./samples { pipe_between }
+import ./samples { main_at, pipe_between, pipe_crossing }
 
 const no_ceiling = 99_000
 
@@ -33,4 +33,28 @@ test "a ditch lowers a pipe, which stays flat to end as high as it can" {
   }
 
   expect lay(pipe, no_ceiling) == Levels { start: 8000, end: 7500 }
+}
+
+test "a pipe passes over a main if there's just room, and otherwise under it" {
+  expect lay(pipe_crossing([main_at(20_000, 8299)]), no_ceiling)
+    == Levels { start: 8800, end: 8300 }
+  expect lay(pipe_crossing([main_at(20_000, 8300)]), no_ceiling)
+    == Levels { start: 7799, end: 7299 }
+}
+
+test "a pipe that must pass under a main does so, however deep that is" {
+  water = Crossing { ..main_at(20_000, 6000), must_pass_under: true }
+  expect lay(pipe_crossing([water]), no_ceiling) == Levels { start: 5499, end: 4999 }
+}
+
+test "going under one main can force a pipe under another, in either order" {
+  high = main_at(10_000, 8900)
+  low = main_at(40_000, 7800)
+  expect lay(pipe_crossing([high, low]), no_ceiling) == Levels { start: 7499, end: 6999 }
+  expect lay(pipe_crossing([low, high]), no_ceiling) == Levels { start: 7499, end: 6999 }
+}
+
+test "a pipe steepens to pass over one main and under the next" {
+  pipe = pipe_crossing([main_at(9900, 8000), main_at(40_100, 8400)])
+  expect lay(pipe, no_ceiling) == Levels { start: 8500, end: 7500 }
 }

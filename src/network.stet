@@ -9,6 +9,21 @@ pub data PipeSize { bore: Length, wall: Distance, flattest: Slope, steepest: Slo
 // `at` is measured on plan from the pipe's upstream manhole, as every distance along a pipe is.
 pub data GroundPoint { at: Distance, level: Level }
 
+// A cable or a main, taken as the box around it where the pipe crosses.
+pub data Crossing {
+  name: Text,
+  near_edge: Distance,
+  far_edge: Distance,
+  top: Level,
+  height: Length,
+  clearance: Distance,  // the least vertical gap between it and the outside of the pipe
+  must_pass_under: Bool = false,
+} where near_edge <= far_edge
+
+pub fn Crossing.at(self) -> Int { (@near_edge + @far_edge) / 2 }
+
+pub fn Crossing.bottom(self) -> Int { @top - @height }
+
 pub data Pipe {
   from: Manhole,
   to: Manhole,
@@ -16,6 +31,7 @@ pub data Pipe {
   size: PipeSize,
   cover: Distance,                   // the least soil over the outside of the pipe
   surveyed: List<GroundPoint> = [],  // the ground between the manholes, from upstream
+  crossings: List<Crossing> = [],
 } where size.flattest.least_fall(length) <= size.steepest.greatest_fall(length)
 
 // The ground over the pipe, from manhole to manhole. It's straight between these points.

@@ -2,7 +2,7 @@
 //
 // Between its manholes a pipe's level isn't a whole number of millimeters, so both sides of each
 // comparison are multiplied by the pipe's length, and nothing is rounded.
-import ./network { GroundPoint, Pipe }
+import ./network { Crossing, GroundPoint, Pipe }
 
 // The invert's level at distance `at`, times the pipe's length.
 pub spec fn scaled_invert(pipe: Pipe, start: Int, end: Int, at: Int) -> Int {
@@ -12,6 +12,11 @@ pub spec fn scaled_invert(pipe: Pipe, start: Int, end: Int, at: Int) -> Int {
 // Whether the outside top of the pipe is at or below `level`, at distance `at`.
 pub spec fn is_below(pipe: Pipe, start: Int, end: Int, at: Int, level: Int) -> Bool {
   scaled_invert(pipe, start, end, at) <= (level - pipe.size.bore - pipe.size.wall) * pipe.length
+}
+
+// Whether the outside bottom of the pipe is at or above `level`, at distance `at`.
+pub spec fn is_above(pipe: Pipe, start: Int, end: Int, at: Int, level: Int) -> Bool {
+  scaled_invert(pipe, start, end, at) >= (level + pipe.size.wall) * pipe.length
 }
 
 pub spec fn has_permitted_slope(pipe: Pipe, start: Int, end: Int) -> Bool {
@@ -29,6 +34,25 @@ pub spec fn is_covered(pipe: Pipe, start: Int, end: Int) -> Bool {
     and every point in pipe.surveyed { is_covered_at(pipe, start, end, point) }
 }
 
+// A falling pipe comes closest to a crossing at its near edge from below, or its far edge from
+// above.
+pub spec fn misses(pipe: Pipe, start: Int, end: Int, crossing: Crossing) -> Bool {
+  is_below(
+    pipe,
+    start,
+    end,
+    crossing.near_edge,
+    crossing.top - crossing.height - crossing.clearance,
+  )
+    or (not crossing.must_pass_under
+      and is_above(pipe, start, end, crossing.far_edge, crossing.top + crossing.clearance))
+}
+
+pub spec fn is_clear(pipe: Pipe, start: Int, end: Int) -> Bool {
+  is_covered(pipe, start, end)
+    and every crossing in pipe.crossings { misses(pipe, start, end, crossing) }
+}
+
 pub spec fn is_acceptable(pipe: Pipe, start: Int, end: Int) -> Bool {
-  has_permitted_slope(pipe, start, end) and is_covered(pipe, start, end)
+  has_permitted_slope(pipe, start, end) and is_clear(pipe, start, end)
 }

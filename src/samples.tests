@@ -1,6 +1,6 @@
 // Pipes for the tests to start from.
-import ./network { Manhole, Pipe, PipeSize }
-import ./units { Level, Slope }
+import ./network { Crossing, Manhole, Pipe, PipeSize }
+import ./units { Distance, Level, Slope }
 
 // A pipe of 200 mm that's 50 m long, and so may fall from 0.5 m to 2.5 m. Under its cover of 1 m,
 // its invert is at least 1.2 m deep.
@@ -17,4 +17,21 @@ pub fn pipe_between(from_ground: Level, to_ground: Level) -> Pipe {
     },
     cover: 1000,
   }
+}
+
+// A main of 200 mm that needs a gap of 300 mm.
+pub fn main_at(at: Distance, top: Level) -> Crossing {
+  Crossing {
+    name: "main",
+    near_edge: at - 100,
+    far_edge: at + 100,
+    top,
+    height: 200,
+    clearance: 300,
+  }
+}
+
+// A pipe under level ground at 10 m, which would run from 8.8 m to 8.3 m if it crossed nothing.
+pub fn pipe_crossing(crossings: [Crossing]) -> Pipe {
+  Pipe { ..pipe_between(10_000, 10_000), crossings: copy crossings }
 }
