@@ -32,6 +32,7 @@ pub data Pipe {
   cover: Distance,                   // the least soil over the outside of the pipe
   surveyed: List<GroundPoint> = [],  // the ground between the manholes, from upstream
   crossings: List<Crossing> = [],
+  next: Size? = none,  // the pipe that leaves `to`, or none if that's the plant
 } where size.flattest.least_fall(length) <= size.steepest.greatest_fall(length)
 
 // The ground over the pipe, from manhole to manhole. It's straight between these points.
@@ -44,6 +45,22 @@ pub fn Pipe.ground(self) -> List<GroundPoint> {
 
 // The height of the outside top of the pipe above its invert.
 pub fn Pipe.height(self) -> Int { @size.bore + @size.wall }
+
+pub data Network {
+  title: Text,
+  pipes: List<Pipe>,     // each one before the pipe that it drains into
+  plant_invert: Level,   // the lowest level at which a pipe may arrive
+  step: Distance,        // the least drop from a manhole's inlets to its outlet
+  matches_crowns: Bool,  // whether a larger outlet's crown has to be as low as its inlets' crowns
+}
+  where every at, pipe in pipes {
+    if pipe.next is some(next) { at < next < pipes.size }
+  }
+
+// How far the invert has to drop from one pipe to the next.
+pub fn Network.least_drop(self, inlet: Pipe, outlet: Pipe) -> Int {
+  if @matches_crowns { max(@step, outlet.size.bore - inlet.size.bore) } else { @step }
+}
 
 // Where a pipe is laid: the level of its invert, which is its inside bottom, at each end.
 pub data Levels { start: Int, end: Int }

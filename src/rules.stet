@@ -1,8 +1,8 @@
-// What makes a pipe's levels acceptable, for the proofs. It shares no arithmetic with the search.
+// What makes a sewer's levels acceptable, for the proofs. It shares no arithmetic with the search.
 //
 // Between its manholes a pipe's level isn't a whole number of millimeters, so both sides of each
 // comparison are multiplied by the pipe's length, and nothing is rounded.
-import ./network { Crossing, GroundPoint, Pipe }
+import ./network { Crossing, GroundPoint, Levels, Network, Pipe }
 
 // The invert's level at distance `at`, times the pipe's length.
 pub spec fn scaled_invert(pipe: Pipe, start: Int, end: Int, at: Int) -> Int {
@@ -55,4 +55,38 @@ pub spec fn is_clear(pipe: Pipe, start: Int, end: Int) -> Bool {
 
 pub spec fn is_acceptable(pipe: Pipe, start: Int, end: Int) -> Bool {
   has_permitted_slope(pipe, start, end) and is_clear(pipe, start, end)
+}
+
+// Whether a pipe that starts at `start` is low enough to follow one that ends at `end`.
+pub spec fn can_follow(network: Network, inlet: Pipe, end: Int, outlet: Pipe, start: Int) -> Bool {
+  start <= end - network.step
+    and (not network.matches_crowns or start + outlet.size.bore <= end + inlet.size.bore)
+}
+
+// Whether pipe `at` could start at `start`, given where the pipes before it are laid.
+pub spec fn is_under_inlets(network: Network, laid: [Levels], at: Int, start: Int) -> Bool {
+  0 <= at < network.pipes.size and at <= laid.size and every inlet in 0..at {
+    if network.pipes[inlet].next == at {
+      can_follow(network, network.pipes[inlet], laid[inlet].end, network.pipes[at], start)
+    }
+  }
+}
+
+pub spec fn can_lay(network: Network, laid: [Levels], at: Int, start: Int, end: Int) -> Bool {
+  is_under_inlets(network, laid, at, start) and is_acceptable(network.pipes[at], start, end)
+}
+
+// Whether these levels keep all of the engineer's limits, apart from the plant's level.
+pub spec fn keeps_limits(network: Network, laid: [Levels]) -> Bool {
+  laid.size == network.pipes.size
+    and every at in 0..laid.size { can_lay(network, laid, at, laid[at].start, laid[at].end) }
+}
+
+// Whether pipe `at` could neither end higher, nor start higher and end at the same level.
+pub spec fn is_shallowest(network: Network, laid: [Levels], at: Int) -> Bool {
+  0 <= at < laid.size and every start: Int, end: Int {
+    if can_lay(network, laid, at, start, end) {
+      end < laid[at].end or (end == laid[at].end and start <= laid[at].start)
+    }
+  }
 }

@@ -1,5 +1,5 @@
 // Pipes for the tests to start from.
-import ./network { Crossing, Manhole, Pipe, PipeSize }
+import ./network { Crossing, Manhole, Network, Pipe, PipeSize }
 import ./units { Distance, Level, Slope }
 
 // A pipe of 200 mm that's 50 m long, and so may fall from 0.5 m to 2.5 m. Under its cover of 1 m,
@@ -34,4 +34,8 @@ pub fn main_at(at: Distance, top: Level) -> Crossing {
 // A pipe under level ground at 10 m, which would run from 8.8 m to 8.3 m if it crossed nothing.
 pub fn pipe_crossing(crossings: [Crossing]) -> Pipe {
   Pipe { ..pipe_between(10_000, 10_000), crossings: copy crossings }
+}
+
+pub fn network_of(pipes: [Pipe]) -> Network {
+  Network { title: "Sample", pipes: copy pipes, plant_invert: 7000, step: 0, matches_crowns: false }
 }

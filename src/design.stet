@@ -1,0 +1,52 @@
+// Lays a whole network, working downstream.
+import ./laying
+import ./network { Levels, Network }
+import ./rules { can_lay, is_shallowest, is_under_inlets, keeps_limits }
+import ./units { max_millimeters }
+
+// Returns the levels of each of the network's pipes.
+pub fn lay_all(network: Network) -> List<Levels> {
+  claim keeps_limits(network, result)
+  claim every at in 0..result.size { is_shallowest(network, result, at) }
+
+  // The highest that each pipe may start, given the inlets laid so far. No ground is above the
+  // first.
+  var ceilings = List<Int>.filled(network.pipes.size, max_millimeters)
+  var laid = List<Levels>()
+  for at, pipe in network.pipes {
+    invariant laid.size == at and ceilings.size == network.pipes.size
+    invariant every done in 0..at {
+      can_lay(network, laid, done, laid[done].start, laid[done].end)
+    }
+
+    invariant every done in 0..at { is_shallowest(network, laid, done) }
+    invariant every inlet in 0..at {
+      if network.pipes[inlet].next is some(outlet) {
+        ceilings[outlet]
+          <= laid[inlet].end - network.least_drop(network.pipes[inlet], network.pipes[outlet])
+      }
+    }
+
+    invariant every outlet in at..ceilings.size {
+      ceilings[outlet] == max_millimeters or any inlet in 0..at {
+        network.pipes[inlet].next == outlet
+          and ceilings[outlet]
+            == laid[inlet].end - network.least_drop(network.pipes[inlet], network.pipes[outlet])
+      }
+    }
+
+    levels = laying.lay(pipe, ceilings[at])
+    prove is_under_inlets(network, laid, at, levels.start)
+    prove every start: Int, end: Int {
+      if can_lay(network, laid, at, start, end) { start <= ceilings[at] }
+    }
+
+    laid.push(levels)
+    if pipe.next is some(next) {
+      ceilings[next] =
+        min(ceilings[next], levels.end - network.least_drop(pipe, network.pipes[next]))
+    }
+  }
+
+  laid
+}
