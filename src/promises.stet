@@ -1,0 +1,82 @@
+// The harms that must never happen, proved of the finished design. Nothing calls these lemmas.
+import ./design { lay_all }
+import ./network { Crossing, GroundPoint, Levels, Network, Pipe }
+import ./rules {
+  can_lay, is_acceptable, is_above, is_below, is_covered_at, is_shallowest, keeps_limits, misses,
+  scaled_invert,
+}
+
+pub proof fn no_pipe_runs_uphill(network: Network) {
+  claim lay_all(network).size == network.pipes.size
+  claim every levels in lay_all(network) { levels.end < levels.start }
+}
+
+pub proof fn no_outlet_is_above_an_inlet(network: Network, inlet: Size, outlet: Size) {
+  require inlet < network.pipes.size and network.pipes[inlet].next == outlet
+  claim lay_all(network)[outlet].start <= lay_all(network)[inlet].end
+}
+
+// The rules only look at the points where the ground is known. This covers all the way between
+// any two of them. Both sides are multiplied by the pipe's length and by the points' spacing.
+pub proof fn stays_buried(pipe: Pipe, levels: Levels, a: GroundPoint, b: GroundPoint, at: Int) {
+  require is_acceptable(pipe, levels.start, levels.end)
+  require pipe.ground().has(a) and pipe.ground().has(b) and a.at <= at <= b.at
+  claim (
+    scaled_invert(pipe, levels.start, levels.end, at)
+      + (pipe.size.bore + pipe.size.wall + pipe.cover) * pipe.length
+  ) * (b.at - a.at) <= (a.level * (b.at - at) + b.level * (at - a.at)) * pipe.length
+
+  prove is_covered_at(pipe, levels.start, levels.end, a)
+  prove is_covered_at(pipe, levels.start, levels.end, b)
+
+  top = (levels.start + pipe.size.bore + pipe.size.wall + pipe.cover) * pipe.length
+  fall = levels.start - levels.end
+  line_stays_below(top, fall, a.at, a.level * pipe.length, b.at, b.level * pipe.length, at)
+}
+
+// A straight line that's below two points is below the straight line between them.
+proof fn line_stays_below(
+  top: Int,
+  fall: Int,
+  a: Int,
+  a_level: Int,
+  b: Int,
+  b_level: Int,
+  at: Int,
+) {
+  require top - fall * a <= a_level and top - fall * b <= b_level and a <= at <= b
+  claim (top - fall * at) * (b - a) <= a_level * (b - at) + b_level * (at - a)
+
+  prove (top - fall * a) * (b - at) <= a_level * (b - at)
+  prove (top - fall * b) * (at - a) <= b_level * (at - a)
+}
+
+// The rules only look at one edge of a crossing. This covers its whole width.
+pub proof fn strikes_nothing(pipe: Pipe, levels: Levels, crossing: Crossing, at: Int) {
+  require is_acceptable(pipe, levels.start, levels.end)
+  require pipe.crossings.has(crossing) and crossing.near_edge <= at <= crossing.far_edge
+  claim is_below(pipe, levels.start, levels.end, at, crossing.bottom() - crossing.clearance)
+    or is_above(pipe, levels.start, levels.end, at, crossing.top + crossing.clearance)
+}
+
+// So if the design arrives too low for the plant, all other levels within the limits do too.
+pub proof fn no_other_levels_arrive_higher(network: Network, other: [Levels], at: Size) {
+  require keeps_limits(network, other) and at < network.pipes.size
+  claim other[at].end <= lay_all(network)[at].end
+
+  ends_highest_before(network, lay_all(network), other, at + 1)
+}
+
+// If no earlier pipe of `other` ends higher, its next pipe would also have fitted in `laid`.
+proof fn ends_highest_before(network: Network, laid: [Levels], other: [Levels], count: Int) {
+  require keeps_limits(network, other) and laid.size == other.size and 0 <= count <= laid.size
+  require every at in 0..laid.size { is_shallowest(network, laid, at) }
+  claim every at in 0..count { other[at].end <= laid[at].end }
+
+  if count > 0 {
+    last = count - 1
+    ends_highest_before(network, laid, other, last)
+    prove can_lay(network, other, last, other[last].start, other[last].end)
+    prove can_lay(network, laid, last, other[last].start, other[last].end)
+  }
+}
