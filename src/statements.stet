@@ -1,0 +1,127 @@
+// Splits a survey into statements, one to a line, and reads the values in each.
+import ./units { Distance, Length, Level, Slope, max_millimeters, meters, read_thousandths }
+
+// Something wrong with the survey. It has no line if something is missing altogether.
+pub data Mistake { line: Int?, message: Text }
+
+pub Mistake is Shown {
+  fn text(self) -> Text {
+    if @line is some(line) { "line {line}: {@message}" } else { @message }
+  }
+}
+
+// Reading a value removes its words, so any that are left at the end weren't understood.
+pub type Statement { pub readonly line: Int, pub readonly keyword: Text, words: List<Text> }
+
+// A word, and what to call it in a message.
+pub type Value { line: Int, label: Text, word: Text }
+
+pub fn split(text: Str) -> List<Statement> {
+  var statements = List<Statement>()
+  for index, line_text in text.trim_prefix("\u{feff}").lines() {
+    line = index + 1
+    var words = split_words(line, line_text)
+    if words.is_empty() { continue }
+    keyword = words.remove(0)
+    statements.push(Statement { line, keyword, words })
+  }
+
+  statements
+}
+
+const blanks = ascii_set(" \t")
+
+fn split_words(line: Int, text: Str) -> List<Text> {
+  var words = List<Text>(), rest = text.trim()
+  while not rest.is_empty() and not rest.starts_with("#") {
+    (word, after) = cut_word(rest) else fail Mistake { line, message: "a quote isn't closed" }
+    if word.char_list().any(is_unprintable) {
+      fail Mistake { line, message: "a word has a control character in it" }
+    }
+
+    words.push(word)
+    rest = after.trim_start()
+  }
+
+  words
+}
+
+fn cut_word(text: Str) -> (Str, Str)? {
+  if text.strip_prefix("\"") is some(quoted) {
+    (word, after) = quoted.cut('"')
+    return (word, try after)
+  }
+
+  end = text.find_in(blanks) else text.size
+  (text[..end], text[end..])
+}
+
+// XML can't hold U+FFFE or U+FFFF.
+fn is_unprintable(char: Char) -> Bool { char.is_unsafe_to_print() or Int(char) is 0xfffe | 0xffff }
+
+pub fn Statement.mistake(self, message: Str) -> Mistake { Mistake { line: @line, message } }
+
+// Takes the next word, which has no key before it.
+pub fn Statement.next(edit self, what: Str) -> Value {
+  if @words.is_empty() or @words[0].is_blank() { fail @mistake("'{@keyword}' needs {what}") }
+  Value { line: @line, label: @keyword, word: @words.remove(0) }
+}
+
+// Takes all the words that are left, as one text.
+pub fn Statement.rest(edit self) -> Text { replace(edit @words, []).join(" ") }
+
+// Takes `key` and the word after it.
+pub fn Statement.optional(edit self, key: Str) -> Value? {
+  at = try @words.find_where(word => word == key)
+  _ = @words.remove(at)
+  if at == @words.size { fail @mistake("'{key}' needs a value") }
+  if @words.any(word => word == key) { fail @mistake("'{key}' is given twice") }
+  Value { line: @line, label: key, word: @words.remove(at) }
+}
+
+pub fn Statement.required(edit self, key: Str) -> Value {
+  @optional(key) else fail @mistake("'{@keyword}' needs '{key}' and its value")
+}
+
+pub fn Statement.has_flag(edit self, flag: Str) -> Bool {
+  at = @words.find_where(word => word == flag) else return false
+  _ = @words.remove(at)
+  true
+}
+
+pub fn Statement.finish(self) {
+  if @words.first() is some(word) { fail @mistake("'{word}' doesn't belong in '{@keyword}'") }
+}
+
+pub fn Value.text(self) -> Text { @word }
+
+pub fn Value.level(self) -> Level { @in_meters(-max_millimeters) }
+
+pub fn Value.distance(self) -> Distance { @in_meters(0) }
+
+pub fn Value.length(self) -> Length { @in_meters(1) }
+
+pub fn Value.diameter(self) -> Length { @in_millimeters(1) }
+
+pub fn Value.thickness(self) -> Distance { @in_millimeters(0) }
+
+pub fn Value.slope(self) -> Slope {
+  Slope.read(@word) else fail @expected("a slope from 1:1 to 1:1000000, such as 1:150 or 0.5%")
+}
+
+fn Value.in_meters(self, least: Int) -> Int {
+  if read_thousandths(@word) is some(number) and least <= number <= max_millimeters {
+    return number
+  }
+
+  fail @expected("meters from {meters(least)} to {meters(max_millimeters)}, with up to 3 decimals")
+}
+
+fn Value.in_millimeters(self, least: Int) -> Int {
+  if @word.to_int() is some(number) and least <= number <= max_millimeters { return number }
+  fail @expected("whole millimeters from {least} to {max_millimeters}")
+}
+
+fn Value.expected(self, what: Str) -> Mistake {
+  Mistake { line: @line, message: "'{@label}' is '{@word}', but should be {what}" }
+}

@@ -1,0 +1,48 @@
+fn only(text: Str) -> Statement { split(text)[0] }
+
+fn value(word: Str) -> Value { Value { line: 1, label: "x", word } }
+
+test "blank lines and comments are skipped, but counted" {
+  expect split("\u{feff}# notes\r\n\r\n  pipe\tA#1 \"Mill #2\"  # more\n")
+    == [Statement { line: 3, keyword: "pipe", words: ["A#1", "Mill #2"] }]
+}
+
+test "an open quote or a character that can't be shown is refused" {
+  expect split("\ntitle \"Mill") fails Mistake { line: 2, message: "a quote isn't closed" }
+  expect split("title a{each("\u{1b}", "\u{202e}", "\u{ffff}")}b") fails Mistake { line: 1, .. }
+}
+
+test "keys can come in any order" {
+  var statement = only("crossing top under top -1.5 at 12")
+  expect statement.next("a name").text() == "top"
+  expect statement.required("at").distance() == 12_000
+  expect statement.required("top").level() == -1500
+  expect statement.optional("width") is none
+  expect statement.has_flag("under")
+  statement.finish()
+}
+
+test "a key that's missing, empty, repeated or unknown is refused" {
+  var statement = only("pipe size 1 size 2 cover")
+  expect statement.required("length") fails Mistake {
+    message: "'pipe' needs 'length' and its value",
+    ..,
+  }
+
+  expect statement.optional("cover") fails Mistake { message: "'cover' needs a value", .. }
+  expect statement.optional("size") fails Mistake { message: "'size' is given twice", .. }
+  expect only("pipe covr 1").finish() fails Mistake {
+    message: "'covr' doesn't belong in 'pipe'",
+    ..,
+  }
+}
+
+test "numbers are checked against their ranges and units" {
+  expect value("-10000").level() == -10_000_000
+  expect value(each("10000.001", "-10000.001", "1.0005", "ten")).level() fails Mistake { .. }
+  expect value("0").distance() == 0
+  expect value("-0.001").distance() fails Mistake { .. }
+  expect value("0").length() fails Mistake { .. }
+  expect value("225").diameter() == 225
+  expect value(each("0", "0.225", "10000001")).diameter() fails Mistake { .. }
+}
