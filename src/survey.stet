@@ -1,0 +1,207 @@
+// Reads the engineer's survey file into a network. README.md describes the format.
+import graph
+import ./network { Crossing, GroundPoint, Manhole, Network, Pipe, PipeSize }
+import ./statements { Mistake, Statement }
+import ./units { Distance, Level, meters }
+
+data Plant { name: Text, invert: Level }
+
+// What has been read so far.
+type Survey {
+  title: Text? = none,
+  cover: Distance? = none,
+  clearance: Distance? = none,
+  step: Distance? = none,
+  matches_crowns: Bool? = none,
+  plant: Plant? = none,
+  sizes: Map<Int, PipeSize> = Map(),     // by bore
+  manholes: Map<Text, Manhole> = Map(),  // with the plant
+  pipes: List<Pipe> = [],
+  outlets: Map<Text, Size> = Map(),  // the pipe that leaves each manhole
+}
+
+pub fn parse(text: Str) -> Network {
+  var survey = Survey {}, pipework = List<Statement>()
+
+  // Pipes are read last, so that they can use what's declared below them.
+  for statement in statements.split(text) {
+    if statement.keyword is "pipe" | "ground" | "crossing" {
+      pipework.push(statement)
+    } else {
+      survey.add(statement)
+    }
+  }
+
+  for statement in pipework { survey.add(statement) }
+  survey.network()
+}
+
+fn Survey.add(edit self, take statement: Statement) {
+  match statement.keyword {
+    "title" => set_once(edit @title, statement.rest(), statement)
+    "cover" => set_once(edit @cover, statement.next("a depth").distance(), statement)
+    "clearance" => set_once(edit @clearance, statement.next("a gap").distance(), statement)
+    "step" => set_once(edit @step, statement.next("a drop").distance(), statement)
+    "match" => set_once(edit @matches_crowns, read_matches_crowns(edit statement), statement)
+    "size" => @add_size(edit statement)
+    "manhole" => _ = @add_manhole(edit statement)
+    "plant" => @add_plant(edit statement)
+    "pipe" => @add_pipe(edit statement)
+    "ground" => @add_ground(edit statement)
+    "crossing" => @add_crossing(edit statement)
+    else => fail statement.mistake("no statement begins with '{statement.keyword}'")
+  }
+
+  statement.finish()
+}
+
+fn set_once<T>(edit setting: T?, take value: T, statement: Statement) {
+  if setting is not none {
+    fail statement.mistake("'{statement.keyword}' is given twice")
+  }
+
+  setting = value
+}
+
+fn read_matches_crowns(edit statement: Statement) -> Bool {
+  if statement.has_flag("crowns") { return true }
+  if statement.has_flag("inverts") { return false }
+  fail statement.mistake("'match' needs 'crowns' or 'inverts'")
+}
+
+fn Survey.add_size(edit self, edit statement: Statement) {
+  bore = statement.next("a diameter").diameter()
+  if @sizes.has(bore) { fail statement.mistake("size {bore} is given twice") }
+  @sizes[bore] = PipeSize {
+    bore,
+    wall: if statement.optional("wall") is some(wall) { wall.thickness() } else { 0 },
+    flattest: statement.required("flattest").slope(),
+    steepest: statement.required("steepest").slope(),
+  }
+}
+
+// Returns the manhole's name.
+fn Survey.add_manhole(edit self, edit statement: Statement) -> Text {
+  name = statement.next("a name").text()
+  if @manholes.has(name) { fail statement.mistake("the name '{name}' is already used") }
+  @manholes[name] = Manhole { name, ground: statement.required("ground").level() }
+  name
+}
+
+fn Survey.add_plant(edit self, edit statement: Statement) {
+  name = @add_manhole(edit statement)
+  set_once(edit @plant, Plant { name, invert: statement.required("invert").level() }, statement)
+}
+
+fn Survey.add_pipe(edit self, edit statement: Statement) {
+  from = @read_manhole(edit statement)
+  to = @read_manhole(edit statement)
+  if @plant?.name == from.name { fail statement.mistake("no pipe can leave the plant") }
+  if @outlets.has(from.name) {
+    fail statement.mistake("'{from.name}' already has an outlet")
+  }
+
+  length = statement.required("length").length()
+  bore = statement.required("size").diameter()
+  size = @sizes.get(bore) else fail statement.mistake("there's no 'size {bore}' line")
+  if size.flattest.least_fall(length) > size.steepest.greatest_fall(length) {
+    fail statement.mistake(
+      "no fall in whole millimeters is between the flattest and steepest slopes of size {bore}"
+    )
+  }
+
+  cover = own_or_default(edit statement, "cover", @cover)
+  @outlets[from.name] = @pipes.size
+  @pipes.push(Pipe { from, to, length, size, cover })
+}
+
+fn Survey.read_manhole(self, edit statement: Statement) -> Manhole {
+  name = statement.next("the names of two manholes").text()
+  @manholes.get(name) else fail statement.mistake("there's no manhole called '{name}'")
+}
+
+// Cover and clearance are safety limits, so none is assumed if the survey doesn't give it.
+fn own_or_default(edit statement: Statement, key: Str, usual: Distance?) -> Distance {
+  if statement.optional(key) is some(own) { return own.distance() }
+  usual else fail statement.mistake("give '{key}' here, or on a line of its own")
+}
+
+fn Survey.add_ground(edit self, edit statement: Statement) {
+  edit pipe = @pipes.last() else fail statement.mistake("'ground' has to follow a pipe")
+  at = statement.required("at").distance()
+  if not 0 < at < pipe.length {
+    fail statement.mistake("'at' has to be between 0 and the pipe's length, {meters(pipe.length)}")
+  }
+
+  position = pipe.surveyed.partition_point(point => point.at < at)
+  if pipe.surveyed.get(position)?.at == at {
+    fail statement.mistake("the ground at {meters(at)} is given twice")
+  }
+
+  pipe.surveyed.insert(position, GroundPoint { at, level: statement.required("level").level() })
+}
+
+fn Survey.add_crossing(edit self, edit statement: Statement) {
+  edit pipe = @pipes.last() else fail statement.mistake("'crossing' has to follow a pipe")
+  name = statement.next("a name").text()
+  at = statement.required("at").distance()
+  height = statement.required("size").diameter()
+  width = if statement.optional("width") is some(given) { given.diameter() } else { height }
+  near_edge = at - width.ceil_div(2)
+  far_edge = at + width.ceil_div(2)
+  if near_edge < 0 or far_edge > pipe.length {
+    fail statement.mistake("'{name}' has to fit between the manholes, {meters(pipe.length)} apart")
+  }
+
+  crossing = Crossing {
+    name,
+    near_edge,
+    far_edge,
+    top: statement.required("top").level(),
+    height,
+    clearance: own_or_default(edit statement, "clearance", @clearance),
+    must_pass_under: statement.has_flag("under"),
+  }
+
+  pipe.crossings.insert(pipe.crossings.partition_point(other => other.at() <= at), crossing)
+}
+
+fn Survey.network(self) -> Network {
+  plant = @plant else fail Mistake { line: none, message: "there's no 'plant' line" }
+  if @pipes.is_empty() {
+    fail Mistake { line: none, message: "there's no 'pipe' line" }
+  }
+
+  for name, _ in @manholes {
+    if name != plant.name and not @outlets.has(name) {
+      fail Mistake { line: none, message: "no pipe leaves '{name}', so it can't drain" }
+    }
+  }
+
+  order = @drainage_order()
+  var positions = Map<Text, Size>()
+  for position, name in order { positions[name] = position }
+
+  Network {
+    title: @title else "Sewer to {plant.name}",
+    pipes: order.map(name => {
+      pipe = @pipes[@outlets[name]]
+      Pipe { ..pipe, next: positions.get(pipe.to.name) }
+    }),
+    plant_invert: plant.invert,
+    step: @step else 0,
+    matches_crowns: @matches_crowns else false,
+  }
+}
+
+// Lists the manholes so that each comes before the one that it drains to.
+fn Survey.drainage_order(self) -> List<Text> {
+  inner = @pipes.filter(pipe => @outlets.has(pipe.to.name))
+  match graph.dependency_order(@outlets.keys(), inner.map(pipe => (pipe.to.name, pipe.from.name))) {
+    :sorted(names) => names
+    :cycle(names) => fail Mistake {
+      line: none,
+      message: "the pipes from '{names[0]}' run in a loop, and never reach the plant",
+    }
+  }
+}

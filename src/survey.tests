@@ -1,0 +1,115 @@
+import ./units { Slope }
+
+// Six lines, so that a line added to it is line 7.
+const base = """
+  cover 1
+  size 200 flattest 1:100 steepest 5% wall 12
+  manhole A ground 10.5
+  manhole B ground 10
+  plant Works ground 9 invert 7
+  pipe A B length 50 size 200
+
+  """
+
+const last_pipe = "pipe B Works length 40 size 200"
+
+fn mistake_in(text: Str) -> Text {
+  _ = parse(text) catch mistake { return "{mistake}" }
+  "no mistake"
+}
+
+test "a survey's settings and pipes are read" {
+  network = parse("{base}{last_pipe} cover 0.9\ntitle Mill Lane\nstep 0.02\nmatch crowns")
+  expect network.title == "Mill Lane" and network.plant_invert == 7000
+  expect network.step == 20 and network.matches_crowns
+  expect network.pipes[0] == Pipe {
+    from: Manhole { name: "A", ground: 10_500 },
+    to: Manhole { name: "B", ground: 10_000 },
+    length: 50_000,
+    size: PipeSize {
+      bore: 200,
+      wall: 12,
+      flattest: Slope { fall: 1000, run: 100_000 },
+      steepest: Slope { fall: 5000, run: 100_000 },
+    },
+    cover: 1000,
+    next: 1,
+  }
+
+  expect network.pipes[1].cover == 900 and network.pipes[1].next is none
+}
+
+test "pipes are put in the order that they drain, wherever they're written" {
+  network = parse("{last_pipe}\npipe C A length 9 size 200\n{base}manhole C ground 11")
+  expect network.pipes.map(pipe => pipe.from.name).join(" ") == "C A B"
+  expect network.title == "Sewer to Works" and network.step == 0 and not network.matches_crowns
+}
+
+test "ground and crossings belong to the pipe above them, and are sorted along it" {
+  pipe = parse("""
+    {base}ground at 30 level 9.5
+    ground at 10 level 9.8
+    crossing "Water main" at 40 top 9 size 125 under
+    crossing Ducts at 5 top 9.4 size 300 width 900 clearance 0.5
+    {last_pipe}
+    clearance 0.3
+    """).pipes[0]
+  expect pipe.surveyed
+    == [GroundPoint { at: 10_000, level: 9800 }, GroundPoint { at: 30_000, level: 9500 }]
+  expect pipe.crossings == [
+    Crossing {
+      name: "Ducts",
+      near_edge: 4550,
+      far_edge: 5450,
+      top: 9400,
+      height: 300,
+      clearance: 500,
+    },
+    Crossing {
+      name: "Water main",
+      near_edge: 39_937,
+      far_edge: 40_063,
+      top: 9000,
+      height: 125,
+      clearance: 300,
+      must_pass_under: true,
+    },
+  ]
+}
+
+table BadLine   | text: Str                            | message: Str {
+  unknown       | "pump A"                             | "no statement begins with 'pump'"
+  second_cover  | "cover 2"                            | "'cover' is given twice"
+  second_plant  | "plant P ground 1 invert 0"          | "'plant' is given twice"
+  second_size   | "size 200"                           | "size 200 is given twice"
+  same_name     | "manhole Works ground 1"             | "the name 'Works' is already used"
+  bare_match    | "match"                              | "'match' needs 'crowns' or 'inverts'"
+  extra_word    | "step 0 mm"                          | "'mm' doesn't belong in 'step'"
+  no_manhole    | "pipe B X length 5 size 200"         | "there's no manhole called 'X'"
+  no_size       | "pipe B Works length 5 size 300"     | "there's no 'size 300' line"
+  fork          | "pipe A Works length 5 size 200"     | "'A' already has an outlet"
+  from_plant    | "pipe Works B length 5 size 200"     | "no pipe can leave the plant"
+  too_short     | "pipe B Works length 0.01 size 200"  | "no fall in whole millimeters"
+  ground_at_end | "ground at 50 level 9"               | "'at' has to be between 0 and"
+  in_first      | "crossing X at 0.049 top 9 size 100" | "'X' has to fit between the manholes"
+  in_second     | "crossing X at 50 top 9 size 100"    | "'X' has to fit between the manholes"
+  no_clearance  | "crossing X at 5 top 9 size 100"     | "give 'clearance' here"
+}
+
+test "a mistake is reported with its line" {
+  bad = each(BadLine.all)
+  expect mistake_in(base + bad.text).starts_with("line 7: {bad.message}")
+}
+
+test "ground is refused if it's repeated or has no pipe" {
+  expect mistake_in("{base}ground at 5 level 9\nground at 5 level 8")
+    == "line 8: the ground at 5.000 is given twice"
+  expect mistake_in("ground at 5 level 9\n{base}") == "line 1: 'ground' has to follow a pipe"
+}
+
+test "every manhole has to drain to the plant" {
+  expect mistake_in("") == "there's no 'plant' line"
+  expect mistake_in("plant P ground 1 invert 0") == "there's no 'pipe' line"
+  expect mistake_in(base) == "no pipe leaves 'B', so it can't drain"
+  expect mistake_in("{base}pipe B {each("A", "B")} length 5 size 200").contains("run in a loop")
+}
