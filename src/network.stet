@@ -62,6 +62,16 @@ pub fn Network.least_drop(self, inlet: Pipe, outlet: Pipe) -> Int {
   if @matches_crowns { max(@step, outlet.size.bore - inlet.size.bore) } else { @step }
 }
 
+// For each pipe, the pipes that drain into it.
+pub fn Network.inlets(self) -> List<List<Int>> {
+  var inlets = List<List<Int>>.filled(@pipes.size, [])
+  for at, pipe in @pipes {
+    if pipe.next is some(next) { inlets[next].push(at) }
+  }
+
+  inlets
+}
+
 // Where a pipe is laid: the level of its invert, which is its inside bottom, at each end.
 pub data Levels { start: Int, end: Int }
 
