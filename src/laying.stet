@@ -86,7 +86,7 @@ pub fn lowest_start_over_crossing(pipe: Pipe, fall: Distance, crossing: Crossing
   crossing.top + crossing.clearance + pipe.size.wall + fall_so_far
 }
 
-fn highest_start_under_ground(pipe: Pipe, fall: Distance, point: GroundPoint) -> Int {
+pub fn highest_start_under_ground(pipe: Pipe, fall: Distance, point: GroundPoint) -> Int {
   highest_start_below(pipe, fall, point.at, point.level - pipe.cover)
 }
 

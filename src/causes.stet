@@ -1,0 +1,104 @@
+// Works out which constraint set the level at which a line reaches the plant.
+import ./laying
+import ./network { Crossing, GroundPoint, Levels, Network, Pipe }
+import ./rules { is_clear, is_covered_at, misses }
+import ./units { Distance, max_millimeters }
+
+pub type Constraint = cover(GroundPoint) | crossing(Crossing)
+
+pub data Cause {
+  pipe: Pipe,
+  levels: Levels,
+  constraint: Constraint,
+  steepened_by: Crossing?,  // one that the pipe passes over, which keeps it from lying flatter
+  later_falls: Int,         // the total fall of the pipes from there to the plant
+  later_drops: Int,         // and the total drop at the manholes between them
+  arrival_without: Int?,    // where the line would arrive if the constraint, a crossing, were moved
+}
+
+// Follows the line upstream from pipe `last`, for as long as nothing but an inlet holds it down.
+pub fn trace_back(network: Network, inlets: [List<Int>], laid: [Levels], last: Int) -> Cause {
+  var at = last, later_falls = 0, later_drops = 0
+  loop {
+    pipe = network.pipes[at]
+    levels = laid[at]
+    if last_broken(pipe, levels.start + 1, levels.fall()) is some(constraint) {
+      return Cause {
+        pipe,
+        levels,
+        constraint,
+        steepened_by: steepening_crossing(pipe, levels, constraint),
+        later_falls,
+        later_drops,
+        arrival_without: match constraint {
+          :cover(_) => none
+          :crossing(crossing) => arrival_without(network, inlets, laid, at, crossing)
+        },
+      }
+    }
+
+    inlet = inlets[at].first_where(inlet => ceiling_from(network, laid, inlet, at) == levels.start)
+      else panic("a pipe that nothing holds down would have been laid higher")
+    later_falls += levels.fall()
+    later_drops += laid[inlet].end - levels.start
+    at = inlet
+  }
+}
+
+// Returns a constraint that a pipe at this level would break. It's the one furthest downstream,
+// since easing any before that one wouldn't let the pipe rise.
+fn last_broken(pipe: Pipe, start: Int, fall: Distance) -> Constraint? {
+  claim (result is none) == is_clear(pipe, start, start - fall)
+  claim if result is some(:cover(point)) { not is_covered_at(pipe, start, start - fall, point) }
+  claim if result is some(:crossing(crossing)) { not misses(pipe, start, start - fall, crossing) }
+
+  ground = pipe.ground()
+  last_point =
+    ground.last_where(point => start > laying.highest_start_under_ground(pipe, fall, point))
+  last_crossing = pipe.crossings.last_where(crossing => laying.hits(pipe, start, fall, crossing))
+  if last_point is some(point) and (last_crossing?.near_edge else 0) <= point.at {
+    return :cover(point)
+  }
+
+  :crossing(try last_crossing)
+}
+
+// If the constraint would allow a flatter pipe that ends higher, returns the crossing that doesn't.
+fn steepening_crossing(pipe: Pipe, levels: Levels, constraint: Constraint) -> Crossing? {
+  fall = pipe.size.flattest.least_fall(pipe.length)
+  start = levels.end + 1 + fall
+  is_ruled_out = match constraint {
+    :cover(point) => start > laying.highest_start_under_ground(pipe, fall, point)
+    :crossing(crossing) => laying.hits(pipe, start, fall, crossing)
+  }
+
+  if is_ruled_out { return none }
+  pipe.crossings.first_where(crossing => {
+    levels.start >= laying.lowest_start_over_crossing(pipe, levels.fall(), crossing)
+      and laying.hits(pipe, start, fall, crossing)
+  })
+}
+
+// Lays the line again from pipe `first` to the plant, without one of that pipe's crossings.
+fn arrival_without(
+  network: Network,
+  inlets: [List<Int>],
+  laid: [Levels],
+  first: Int,
+  crossing: Crossing,
+) -> Int {
+  var trial = copy laid, at = first
+  var pipe = copy network.pipes[first]
+  pipe.crossings.retain(other => other != crossing)
+  loop {
+    ceiling = inlets[at].map(inlet => ceiling_from(network, trial, inlet, at)).min()
+    trial[at] = laying.lay(pipe, ceiling else max_millimeters)
+    at = pipe.next else return trial[at].end
+    pipe = network.pipes[at]
+  }
+}
+
+// The highest start that one of its inlets allows an outlet.
+fn ceiling_from(network: Network, laid: [Levels], inlet: Int, outlet: Int) -> Int {
+  laid[inlet].end - network.least_drop(network.pipes[inlet], network.pipes[outlet])
+}
