@@ -1,0 +1,84 @@
+// Says whether each line reaches the plant, and why not.
+import ./causes { Cause }
+import ./network { Levels, Network }
+import ./units { meters }
+
+// A pipe that ends at the plant. It has a cause only if it's too low.
+pub data Arrival { pipe: Int, level: Int, cause: Cause? }
+
+pub fn arrivals(network: Network, laid: [Levels]) -> List<Arrival> {
+  claim every arrival in result {
+    (arrival.cause is not none) == (arrival.level < network.plant_invert)
+  }
+
+  claim every at, pipe in network.pipes {
+    if pipe.next is none {
+      any arrival in result { arrival.pipe == at and arrival.level == laid[at].end }
+    }
+  }
+
+  inlets = network.inlets()
+  var found = List<Arrival>()
+  for at, pipe in network.pipes {
+    if pipe.next is not none { continue }
+    level = laid[at].end
+    is_too_low = level < network.plant_invert
+    cause: Cause? = if is_too_low { causes.trace_back(network, inlets, laid, at) } else { none }
+    found.push(Arrival { pipe: at, level, cause })
+  }
+
+  found
+}
+
+pub fn Arrival.is_too_low(self) -> Bool { @cause is not none }
+
+pub fn Arrival.headline(self, network: Network) -> Text {
+  pipe = network.pipes[@pipe]
+  verdict = if @is_too_low() { "TOO LOW" } else { "DRAINS BY GRAVITY" }
+  "{verdict}: the pipe from {pipe.from.name} reaches {pipe.to.name} at {against_inlet(network, @level)}."
+}
+
+// The sentences that follow the headline.
+pub fn Arrival.reasons(self, network: Network) -> List<Text> {
+  cause = @cause else return []
+  var sentences: List<Text> = ["Forced down by {describe(cause)}."]
+  if cause.steepened_by is some(crossing) {
+    sentences.push("That pipe can't lie flatter, as it has to pass over {crossing.name}.")
+  }
+
+  if cause.pipe.next is not none {
+    sentences.push(
+      "The line is down to {meters(cause.levels.end)} at {cause.pipe.to.name}. From there, the "
+        + "flattest permitted slopes take {meters(cause.later_falls)}, and the least drops at "
+        + "manholes take {meters(cause.later_drops)}."
+    )
+  }
+
+  if cause.arrival_without is some(level) {
+    sentences.push("Without that crossing, it would arrive at {against_inlet(network, level)}.")
+  }
+
+  sentences
+}
+
+fn describe(cause: Cause) -> Text {
+  pipe = cause.pipe
+  along = "along the pipe from {pipe.from.name} to {pipe.to.name}"
+  cover = "the cover of {meters(pipe.cover)}"
+  match cause.constraint {
+    :cover(point) if point.at == 0 =>
+      "{cover} at {pipe.from.name}, where the ground is {meters(point.level)}"
+    :cover(point) if point.at == pipe.length =>
+      "{cover} at {pipe.to.name}, where the ground is {meters(point.level)}"
+    :cover(point) =>
+      "{cover} at {meters(point.at)} {along}, where the ground is {meters(point.level)}"
+    :crossing(crossing) => "{crossing.name}, at {meters(crossing.at())} {along}, which has to pass {meters(crossing.clearance)} under it"
+  }
+}
+
+fn against_inlet(network: Network, level: Int) -> Text {
+  spare = level - network.plant_invert
+  if spare == 0 { return "{meters(level)}, level with the inlet" }
+  side = if spare > 0 { "above" } else { "below" }
+  "{meters(level)}, {meters(spare.abs())} {side} the inlet at {meters(network.plant_invert)}"
+}
