@@ -1,0 +1,66 @@
+// These tests run the real main on a simulated machine.
+import server/scenarios { CommandResult, run_command }
+
+const one_pipe = """
+  cover 1
+  size 200 flattest 1:100 steepest 1:20
+  manhole A ground 10
+  plant Works ground 10 invert 7.5
+  pipe A Works length 50 size 200
+
+  """
+
+const blocked = one_pipe + "crossing Gas at 20 top 8.3 size 200 clearance 0.3\n"
+
+fn with_tool(scene: fn()) {
+  scenarios.run(main, autostart: false, files: [("good", one_pipe), ("low", blocked)], scene)
+}
+
+test "a line that's too low gets its whole report, and exit code 1" with scenarios {
+  stdout = """
+    Sewer to Works
+
+    TOO LOW: the pipe from A reaches Works at 7.299, 0.201 below the inlet at 7.500.
+      Forced down by Gas, at 20.000 along the pipe from A to Works, which has to pass 0.300 under it.
+      Without that crossing, it would arrive at 8.300, 0.800 above the inlet at 7.500.
+
+    Run 1: A to Works
+
+    Manhole  Distance  Ground level  Invert in  Invert out  Drop  Trench depth in  Trench depth out
+    A           0.000        10.000          -       7.799     -                -             2.201
+    Works      50.000        10.000      7.299           -     -            2.701                 -
+
+    Pipe        Size (mm)  Length   Fall    Slope  Deepest trench
+    A to Works        200  50.000  0.500  1:100.0           2.701
+
+    Gas at 20.000, top 8.300: the sewer passes under it, 0.300 clear (needs 0.300).
+
+    """
+  with_tool(() => {
+    expect run_command("low") == CommandResult { exit_code: 1, stdout }
+  })
+}
+
+test "a line that drains exits with 0, from a file or standard input" with scenarios {
+  with_tool(() => {
+    from_file = run_command("good")
+    expect from_file.exit_code == 0 and from_file.stdout.contains("DRAINS BY GRAVITY")
+    expect run_command("-", input: one_pipe) == from_file
+  })
+}
+
+test "input that can't be used exits with 2" with scenarios {
+  with_tool(() => {
+    expect run_command("x")
+      == CommandResult { exit_code: 2, stderr: "long-section: \"x\": no such file or folder\n" }
+    expect run_command("-", input: "\npump") == CommandResult {
+      exit_code: 2,
+      stderr: "long-section: line 2: no statement begins with 'pump'\n",
+    }
+
+    scenarios.write_file("binary", [0xff])
+    expect run_command("binary")
+      == CommandResult { exit_code: 2, stderr: "long-section: the survey isn't UTF-8 text\n" }
+    expect run_command("").exit_code == 2
+  })
+}
