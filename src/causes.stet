@@ -22,12 +22,12 @@ pub fn trace_back(network: Network, inlets: [List<Int>], laid: [Levels], last: I
   loop {
     pipe = network.pipes[at]
     levels = laid[at]
-    if last_broken(pipe, levels.start + 1, levels.fall()) is some(constraint) {
+    if what_holds_down(pipe, levels) is some((constraint, steepened_by)) {
       return Cause {
         pipe,
         levels,
         constraint,
-        steepened_by: steepening_crossing(pipe, levels, constraint),
+        steepened_by,
         later_falls,
         later_drops,
         arrival_without: match constraint {
@@ -43,6 +43,25 @@ pub fn trace_back(network: Network, inlets: [List<Int>], laid: [Levels], last: I
     later_drops += laid[inlet].end - levels.start
     at = inlet
   }
+}
+
+// Returns the constraint that keeps a pipe from ending higher, and any crossing that steepens it.
+// Returns none if only an inlet does.
+fn what_holds_down(pipe: Pipe, levels: Levels) -> (Constraint, Crossing?)? {
+  // Of all the pipes that end a millimeter higher, the flattest is the lowest. So whatever it's too
+  // high for rules out the others as well.
+  least_fall = pipe.size.flattest.least_fall(pipe.length)
+  constraint = try last_broken(pipe, levels.end + 1 + least_fall, least_fall)
+
+  // But it can also be too low, for a crossing that the real pipe passes over.
+  if constraint is :crossing(crossing)
+      and levels.start > laying.highest_start_under_crossing(pipe, levels.fall(), crossing) {
+    beyond = last_broken(pipe, levels.start + 1, levels.fall())
+      else panic("a steep pipe with room to rise would have been laid flatter")
+    return (beyond, crossing)
+  }
+
+  (constraint, none)
 }
 
 // Returns a constraint that a pipe at this level would break. It's the one furthest downstream,
@@ -61,22 +80,6 @@ fn last_broken(pipe: Pipe, start: Int, fall: Distance) -> Constraint? {
   }
 
   :crossing(try last_crossing)
-}
-
-// If the constraint would allow a flatter pipe that ends higher, returns the crossing that doesn't.
-fn steepening_crossing(pipe: Pipe, levels: Levels, constraint: Constraint) -> Crossing? {
-  fall = pipe.size.flattest.least_fall(pipe.length)
-  start = levels.end + 1 + fall
-  is_ruled_out = match constraint {
-    :cover(point) => start > laying.highest_start_under_ground(pipe, fall, point)
-    :crossing(crossing) => laying.hits(pipe, start, fall, crossing)
-  }
-
-  if is_ruled_out { return none }
-  pipe.crossings.first_where(crossing => {
-    levels.start >= laying.lowest_start_over_crossing(pipe, levels.fall(), crossing)
-      and laying.hits(pipe, start, fall, crossing)
-  })
 }
 
 // Lays the line again from pipe `first` to the plant, without one of that pipe's crossings.
