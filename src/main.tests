@@ -64,3 +64,26 @@ test "input that can't be used exits with 2" with scenarios {
     expect run_command("").exit_code == 2
   })
 }
+
+test "the sheet is saved or printed, even if the line is too low" with scenarios {
+  with_tool(() => {
+    expect run_command("low --svg out.svg") == run_command("low")
+    saved = scenarios.read_file("out.svg") else panic("the sheet wasn't saved")
+    expect saved.starts_with("<svg") and saved.contains("Forced down by Gas")
+    expect run_command("low --svg -") == CommandResult { exit_code: 1, stdout: saved }
+  })
+}
+
+test "the sheet never replaces the survey" with scenarios {
+  with_tool(() => {
+    stderr = "long-section: the sheet would overwrite the survey\n"
+    expect run_command("good --svg ./good") == CommandResult { exit_code: 2, stderr }
+    expect scenarios.read_file("good") == one_pipe
+  })
+}
+
+test "a sheet that can't be saved exits with 3" with scenarios {
+  with_tool(() => {
+    expect run_command("good --svg nowhere/out.svg").exit_code == 3
+  })
+}
