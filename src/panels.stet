@@ -24,6 +24,23 @@ pub fn Panel.start(self) -> Int { @stations[0].distance }
 
 pub fn Panel.length(self) -> Int { @stations[@spans.size].distance - @start() }
 
+pub fn Panel.lowest(self) -> Int { @levels().min() else panic("a panel has a pipe") }
+
+pub fn Panel.highest(self) -> Int { @levels().max() else panic("a panel has a pipe") }
+
+// The levels that its drawing has to reach.
+fn Panel.levels(self) -> List<Int> {
+  var levels = @stations.map(station => station.floor())
+  for span in @spans {
+    for point in span.pipe.ground() { levels.push(point.level) }
+    for crossing in span.pipe.crossings {
+      levels.extend([crossing.top + crossing.clearance, crossing.bottom() - crossing.clearance])
+    }
+  }
+
+  levels
+}
+
 // Moves ascending positions apart until they're `gap` apart, with none past `limit`.
 pub fn spread(positions: [F64], gap: F64, limit: F64) -> List<F64> {
   var moved = copy positions

@@ -27,6 +27,9 @@ pub fn Run.title(self) -> Text {
 
 pub fn Station.drop_height(self) -> Int? { (try @inlet) - (try @outlet) }
 
+// The level of the lowest pipe at this manhole.
+pub fn Station.floor(self) -> Int { @outlet else @inlet else panic("a manhole has a pipe") }
+
 pub fn Station.depth_to(self, invert: Int?) -> Int? { @manhole.ground - (try invert) }
 
 // The greatest depth to the invert, rounded up. It may be under a rise between the manholes.

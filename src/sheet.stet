@@ -4,6 +4,7 @@ import ./canvas { Canvas, Font, Point }
 import ./figures { SpanFigure, StationFigure, crossing_note }
 import ./layout { Layout, margin }
 import ./panels { Panel, spread }
+import ./profile
 import ./schedule { Schedule }
 
 const row_height = 20.0
@@ -56,6 +57,7 @@ fn wrap(font: Font, text: Str, width: F64) -> List<Text> {
 fn Sheet.draw_panel(edit self, panel: Panel) {
   @y += 32.0
   @write(:heading, panel.title)
+  @y = profile.draw(edit @canvas, @layout, panel, @y + 8.0)
   @draw_table(panel)
   @y += 8.0
   for span in panel.spans {

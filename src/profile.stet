@@ -1,0 +1,116 @@
+// Draws a panel from the side.
+import ./canvas { Canvas, Point }
+import ./layout { Layout, margin }
+import ./network { Crossing }
+import ./panels { Panel }
+import ./runs { Span, Station }
+import ./units { meters }
+
+// Manholes are symbols. To scale, they would be a few pixels wide.
+const manhole_radius = 6.0
+
+// Places a panel's distances and levels on the sheet. `datum` is the level at `bottom`.
+type Profile { layout: Layout, panel: read Panel, datum: Int, bottom: F64 }
+
+fn Profile.x(self, distance: Int) -> F64 { @layout.x(@panel, distance) }
+
+fn Profile.y(self, level: Int) -> F64 { @bottom - @layout.height(level - @datum) }
+
+fn Profile.point(self, distance: Int, level: Int) -> Point {
+  Point { x: @x(distance), y: @y(level) }
+}
+
+// Draws the panel below `top`, and returns where it ends.
+pub fn draw(edit canvas: Canvas, layout: Layout, panel: Panel, top: F64) -> F64 {
+  step = layout.grid_step()
+  datum = (panel.lowest() - step / 2).floor_div(step) * step
+  bottom = top + layout.height(panel.highest() - datum)
+  profile = Profile { layout, panel, datum, bottom }
+
+  profile.draw_ground(edit canvas)
+  profile.draw_grid(edit canvas, step)
+  for span in panel.spans {
+    for crossing in span.pipe.crossings { profile.draw_crossing(edit canvas, span, crossing) }
+    profile.draw_pipe(edit canvas, span)
+  }
+
+  for station in panel.stations { profile.draw_manhole(edit canvas, station) }
+  bottom
+}
+
+fn Profile.draw_ground(self, edit canvas: Canvas) {
+  var surface = List<Point>()
+  for span in @panel.spans {
+    ground = span.pipe.ground()
+    surface.append(ground.map(point => @point(span.distance + point.at, point.level)))
+  }
+
+  corners = [Point { x: @right(), y: @bottom }, Point { x: @layout.left, y: @bottom }]
+  canvas.polygon("soil", surface + corners)
+  canvas.line("ground", surface)
+  for span in @panel.spans {
+    ground = span.pipe.ground()
+    canvas.line(
+      "cover",
+      ground.map(point => @point(span.distance + point.at, point.level - span.pipe.cover)),
+    )
+  }
+}
+
+fn Profile.right(self) -> F64 { @x(@panel.start() + @panel.length()) }
+
+fn Profile.draw_grid(self, edit canvas: Canvas, step: Int) {
+  for level in @datum..=@panel.highest() by step {
+    canvas.horizontal("grid", margin + 64.0, @right(), @y(level))
+    canvas.text(:small, margin + 4.0, @y(level) + 4.0, meters(level), "muted")
+  }
+}
+
+fn Profile.draw_pipe(self, edit canvas: Canvas, span: Span) {
+  (near, far) = (span.distance, span.distance + span.pipe.length)
+  (start, end, bore) = (span.levels.start, span.levels.end, span.pipe.size.bore)
+  canvas.polygon("pipe", [
+    @point(near, start),
+    @point(far, end),
+    @point(far, end + bore),
+    @point(near, start + bore),
+  ])
+}
+
+fn Profile.draw_crossing(self, edit canvas: Canvas, span: Span, crossing: Crossing) {
+  x = @x(span.distance + crossing.at())
+  radius = max(@x(span.distance + crossing.far_edge) - x, 4.0)
+  (top, bottom) = (crossing.top, crossing.bottom())
+  gap = crossing.clearance
+  canvas.rectangle("clearance", x - radius - 4.0, @y(top + gap), x + radius + 4.0, @y(bottom - gap))
+  center = Point { x, y: (@y(top) + @y(bottom)) / 2.0 }
+  canvas.ellipse("crossing", center, radius, max(@layout.height(crossing.height) / 2.0, 2.0))
+}
+
+fn Profile.draw_manhole(self, edit canvas: Canvas, station: Station) {
+  x = @x(station.distance)
+  ground = @y(station.manhole.ground)
+  floor = @y(station.floor())
+  canvas.vertical("leader", x, floor, @bottom)
+  canvas.rectangle("manhole", x - manhole_radius, ground, x + manhole_radius, floor)
+  canvas.horizontal("lid", x - manhole_radius - 3.0, x + manhole_radius + 3.0, ground)
+
+  if station.inlet is some(inlet) { @draw_drop(edit canvas, x, inlet, floor) }
+  for branch in station.branches {
+    @draw_drop(edit canvas, x, branch.invert, floor)
+    radius = max(@layout.height(branch.bore) / 2.0, 3.0)
+    canvas.ellipse("branch", Point { x, y: @y(branch.invert) - radius }, 4.0, radius)
+  }
+}
+
+// An arrow from an inlet down to the floor, if there's room for one.
+fn Profile.draw_drop(self, edit canvas: Canvas, x: F64, inlet: Int, floor: F64) {
+  head = floor - 7.0
+  if @y(inlet) > head { return }
+  canvas.vertical("drop", x, @y(inlet), head)
+  canvas.polygon("arrow", [
+    Point { x: x - 3.5, y: head },
+    Point { x: x + 3.5, y: head },
+    Point { x, y: floor },
+  ])
+}
