@@ -31,6 +31,7 @@ pub fn Panel.highest(self) -> Int { @levels().max() else panic("a panel has a pi
 // The levels that its drawing has to reach.
 fn Panel.levels(self) -> List<Int> {
   var levels = @stations.map(station => station.floor())
+  levels.append(@stations.filter_map(station => station.plant_invert))
   for span in @spans {
     for point in span.pipe.ground() { levels.push(point.level) }
     for crossing in span.pipe.crossings {

@@ -1,5 +1,7 @@
 // Draws a panel from the side.
 import ./canvas { Canvas, Point }
+import ./causes { Constraint }
+import ./flags { Flag }
 import ./layout { Layout, margin }
 import ./network { Crossing }
 import ./panels { Panel }
@@ -21,21 +23,76 @@ fn Profile.point(self, distance: Int, level: Int) -> Point {
 }
 
 // Draws the panel below `top`, and returns where it ends.
-pub fn draw(edit canvas: Canvas, layout: Layout, panel: Panel, top: F64) -> F64 {
+pub fn draw(
+  edit canvas: Canvas,
+  layout: Layout,
+  panel: Panel,
+  blamed: Map<Text, Constraint>,
+  top: F64,
+) -> F64 {
+  labels = flags.stack(flags_of(layout, panel, blamed))
+  drawing_top = top + flags.height(labels)
   step = layout.grid_step()
   datum = (panel.lowest() - step / 2).floor_div(step) * step
-  bottom = top + layout.height(panel.highest() - datum)
+  bottom = drawing_top + layout.height(panel.highest() - datum)
   profile = Profile { layout, panel, datum, bottom }
 
   profile.draw_ground(edit canvas)
   profile.draw_grid(edit canvas, step)
+  for label in labels {
+    label.draw(edit canvas, drawing_top, profile.y(label.flag.level))
+  }
+
   for span in panel.spans {
     for crossing in span.pipe.crossings { profile.draw_crossing(edit canvas, span, crossing) }
     profile.draw_pipe(edit canvas, span)
   }
 
   for station in panel.stations { profile.draw_manhole(edit canvas, station) }
+  for span in panel.spans {
+    if blamed.get(span.pipe.from.name) is some(constraint) {
+      (at, level) = contact(span, constraint)
+      canvas.ellipse("blame", profile.point(span.distance + at, level), 13.0, 13.0)
+    }
+  }
+
   bottom
+}
+
+// Where along a pipe, and at what level, a constraint presses on it.
+fn contact(span: Span, constraint: Constraint) -> (Int, Int) {
+  match constraint {
+    :cover(point) => (point.at, point.level - span.pipe.cover)
+    :crossing(crossing) => (crossing.at(), crossing.bottom() - crossing.clearance)
+  }
+}
+
+fn flags_of(layout: Layout, panel: Panel, blamed: Map<Text, Constraint>) -> List<Flag> {
+  var found = List<Flag>()
+  for station in panel.stations {
+    x = layout.x(panel, station.distance)
+    level = station.manhole.ground
+    for branch in station.branches {
+      found.push(Flag { x, level, text: "from {branch.from}", style: "water" })
+    }
+
+    found.push(Flag { x, level, text: station.manhole.name, font: :name })
+  }
+
+  for span in panel.spans {
+    for crossing in span.pipe.crossings {
+      x = layout.x(panel, span.distance + crossing.at())
+      found.push(Flag { x, level: crossing.top, text: crossing.name, style: "service" })
+    }
+
+    if blamed.get(span.pipe.from.name) is some(constraint) {
+      (at, level) = contact(span, constraint)
+      x = layout.x(panel, span.distance + at)
+      found.push(Flag { x, level, text: "Forced down here", font: :name, style: "bad" })
+    }
+  }
+
+  found
 }
 
 fn Profile.draw_ground(self, edit canvas: Canvas) {
@@ -95,12 +152,24 @@ fn Profile.draw_manhole(self, edit canvas: Canvas, station: Station) {
   canvas.rectangle("manhole", x - manhole_radius, ground, x + manhole_radius, floor)
   canvas.horizontal("lid", x - manhole_radius - 3.0, x + manhole_radius + 3.0, ground)
 
+  if station.plant_invert is some(invert) {
+    @draw_plant_inlet(edit canvas, x, invert, station.floor())
+  }
+
   if station.inlet is some(inlet) { @draw_drop(edit canvas, x, inlet, floor) }
   for branch in station.branches {
     @draw_drop(edit canvas, x, branch.invert, floor)
     radius = max(@layout.height(branch.bore) / 2.0, 3.0)
     canvas.ellipse("branch", Point { x, y: @y(branch.invert) - radius }, 4.0, radius)
   }
+}
+
+fn Profile.draw_plant_inlet(self, edit canvas: Canvas, x: F64, invert: Int, arrival: Int) {
+  style = if arrival < invert { "bad" } else { "good" }
+  y = @y(invert)
+  canvas.horizontal("{style}-line", x - 14.0, x + 52.0, y)
+  canvas.text(:small, x + 12.0, y - 18.0, "Inlet", style)
+  canvas.text(:name, x + 12.0, y - 5.0, meters(invert), style)
 }
 
 // An arrow from an inlet down to the floor, if there's room for one.

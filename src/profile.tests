@@ -22,7 +22,9 @@ fn drawing(extra: Str) -> Text {
   }
 
   var canvas = Canvas()
-  _ = draw(edit canvas, layout, panels.cut(schedule.runs[0])[0], 100.0)
+  panel = panels.cut(schedule.runs[0])[0]
+  labels = flags.stack(flags_of(layout, panel, schedule.blamed()))
+  _ = draw(edit canvas, layout, panel, schedule.blamed(), 100.0 - flags.height(labels))
   canvas.svg("", 0.0, 0.0).replace("\"", "'")
 }
 
@@ -48,4 +50,17 @@ test "a branch that joins high up has an arrow down to the floor" {
     """)
   expect svg.contains("class='branch' cx='1100.0' cy='220.0'")
   expect svg.contains("class='drop' points='1100.0,230.0 1100.0,303.0'")
+}
+
+test "the plant's inlet is marked, and nothing is blamed if the line reaches it" {
+  svg = drawing("")
+  expect svg.contains("class='good-line' points='686.0,350.0 752.0,350.0'")
+  expect not svg.contains("class='blame'") and not svg.contains("Forced down")
+}
+
+test "the place that forced the line too low is ringed" {
+  under_main = drawing("crossing Gas at 20 top 8.3 size 200 clearance 0.3")
+  expect under_main.contains("class='blame' cx='400.0' cy='320.0'")
+  expect under_main.contains(">Forced down here<") and under_main.contains("class='bad-line'")
+  expect drawing("ground at 10 level 8").contains("class='blame' cx='300.0' cy='400.0'")
 }

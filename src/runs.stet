@@ -15,6 +15,7 @@ pub data Station {
   inlet: Int?,
   outlet: Int?,
   branches: List<Branch> = [],
+  plant_invert: Int? = none,  // if this is the plant
 }
 
 // Span i goes from station i to station i + 1.
@@ -101,6 +102,7 @@ fn follow(network: Network, laid: [Levels], inlets: [List<Int>], path: [Int], nu
     distance,
     inlet: laid[last].end,
     outlet: network.pipes[last].next.map(next => laid[next].start),
+    plant_invert: if network.pipes[last].next is none { network.plant_invert } else { none },
   })
 
   Run { number, stations, spans }

@@ -1,4 +1,5 @@
 // Everything that the report and the sheet show.
+import ./causes { Constraint }
 import ./design
 import ./network { Network }
 import ./runs { Run }
@@ -12,3 +13,9 @@ pub fn Schedule.new(take network: Network) -> Schedule {
 }
 
 pub fn Schedule.is_too_low(self) -> Bool { @arrivals.any(arrival => arrival.is_too_low()) }
+
+// The constraints that forced a line too low, by the upstream manhole of the pipe that each is on.
+pub fn Schedule.blamed(self) -> Map<Text, Constraint> {
+  found = @arrivals.filter_map(arrival => arrival.cause)
+  Map.of(found, cause => (cause.pipe.from.name, cause.constraint))
+}

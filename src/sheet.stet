@@ -1,6 +1,7 @@
 // The schedule as an SVG sheet: the verdict, and then each run above its table.
 import unicode/wrapping
 import ./canvas { Canvas, Font, Point }
+import ./causes { Constraint }
 import ./figures { SpanFigure, StationFigure, crossing_note }
 import ./layout { Layout, margin }
 import ./panels { Panel, spread }
@@ -22,7 +23,9 @@ pub fn svg(schedule: Schedule) -> Text {
     "muted",
   )
   sheet.draw_verdicts(schedule)
-  for panel in all_panels { sheet.draw_panel(panel) }
+  sheet.draw_key()
+  blamed = schedule.blamed()
+  for panel in all_panels { sheet.draw_panel(panel, blamed) }
   sheet.canvas.svg(schedule.network.title, sheet.layout.edge() + margin, sheet.y + margin)
 }
 
@@ -50,14 +53,47 @@ fn Sheet.draw_verdicts(edit self, schedule: Schedule) {
   }
 }
 
+table KeyEntry | label: Str      | is_line: Bool {
+  ground       | "Ground"        | true
+  cover        | "Least cover"   | true
+  pipe         | "Sewer"         | false
+  crossing     | "Cable or main" | false
+  clearance    | "Its clearance" | false
+}
+
+// Each entry's name is the style that it explains.
+fn Sheet.draw_key(edit self) {
+  @y += 24.0
+  var x = margin
+  for entry in KeyEntry.all {
+    if entry.is_line {
+      @canvas.horizontal(entry.name, x, x + 24.0, @y)
+    } else {
+      @canvas.rectangle(entry.name, x, @y - 4.0, x + 24.0, @y + 4.0)
+    }
+
+    @canvas.text(:small, x + 30.0, @y + 4.0, entry.label, "muted")
+    x += 50.0 + Font.small.width(entry.label)
+  }
+
+  scale = @layout.exaggeration.to_fixed(6).without_trailing_zeros()
+  @canvas.text(
+    :small,
+    x,
+    @y + 4.0,
+    "Heights are drawn at {scale} times the scale of distances.",
+    "muted",
+  )
+}
+
 fn wrap(font: Font, text: Str, width: F64) -> List<Text> {
   wrapping.at_spaces(text, width, words => font.width(words))
 }
 
-fn Sheet.draw_panel(edit self, panel: Panel) {
+fn Sheet.draw_panel(edit self, panel: Panel, blamed: Map<Text, Constraint>) {
   @y += 32.0
   @write(:heading, panel.title)
-  @y = profile.draw(edit @canvas, @layout, panel, @y + 8.0)
+  @y = profile.draw(edit @canvas, @layout, panel, blamed, @y)
   @draw_table(panel)
   @y += 8.0
   for span in panel.spans {

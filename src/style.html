@@ -12,6 +12,11 @@ polyline { fill: none; stroke-linejoin: round }
 .muted { fill: #5f6b78 }
 .good { fill: #17663a }
 .bad { fill: #b3261e }
+.water { fill: #14558a }
+.service { fill: #9c4f00 }
+.good-line { stroke: #17663a; stroke-width: 2 }
+.bad-line { stroke: #b3261e; stroke-width: 2 }
+.blame { fill: none; stroke: #b3261e; stroke-width: 2.5 }
 .good-box { fill: #e8f5ec; stroke: #17663a }
 .bad-box { fill: #fdeceb; stroke: #b3261e }
 .stripe { fill: #f2f5f8 }
