@@ -5,7 +5,7 @@ import unicode
 
 pub data Point { x: F64, y: F64 }
 
-// `right` is how far the text drawn so far reaches, so that the sheet can grow to hold long names.
+// `right` is how far the text and lines reach, so that the sheet can grow to hold long names.
 pub type Canvas { shapes: List<Html> = [], right: F64 = 0.0 }
 
 pub table Font | style: Str | size: F64 | is_bold: Bool {
@@ -41,6 +41,7 @@ fn Canvas.write(edit self, classes: Str, x: F64, y: F64, text: Str) {
 }
 
 pub fn Canvas.line(edit self, style: Str, points: [Point]) {
+  for point in points { @right = max(@right, point.x) }
   @shapes.push("<polyline class='{style}' points='{list(points)}'/>\n")
 }
 
@@ -68,6 +69,16 @@ pub fn Canvas.rectangle(edit self, style: Str, left: F64, top: F64, right: F64, 
 pub fn Canvas.ellipse(edit self, style: Str, center: Point, x_radius: F64, y_radius: F64) {
   @shapes.push(
     "<ellipse class='{style}' cx='{number(center.x)}' cy='{number(center.y)}' rx='{number(x_radius)}' ry='{number(y_radius)}'/>\n"
+  )
+}
+
+pub fn Canvas.width(self) -> F64 { @right }
+
+// Adds all of another canvas, with its origin at `corner`.
+pub fn Canvas.place(edit self, other: Canvas, corner: Point) {
+  @right = max(@right, corner.x + other.right)
+  @shapes.push(
+    "<g transform='translate({number(corner.x)} {number(corner.y)})'>\n{other.shapes}</g>\n"
   )
 }
 

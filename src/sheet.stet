@@ -24,8 +24,7 @@ pub fn svg(schedule: Schedule) -> Text {
   )
   sheet.draw_verdicts(schedule)
   sheet.draw_key()
-  blamed = schedule.blamed()
-  for panel in all_panels { sheet.draw_panel(panel, blamed) }
+  sheet.draw_panels(all_panels, schedule.blamed())
   sheet.canvas.svg(schedule.network.title, sheet.layout.edge() + margin, sheet.y + margin)
 }
 
@@ -88,6 +87,19 @@ fn Sheet.draw_key(edit self) {
 
 fn wrap(font: Font, text: Str, width: F64) -> List<Text> {
   wrapping.at_spaces(text, width, words => font.width(words))
+}
+
+// Short runs go side by side, as far as they fit.
+fn Sheet.draw_panels(edit self, all_panels: [Panel], blamed: Map<Text, Constraint>) {
+  var corner = Point { x: 0.0, y: @y }
+  for panel in all_panels {
+    var piece = Sheet { canvas: Canvas(), layout: @layout, y: 0.0 }
+    piece.draw_panel(panel, blamed)
+    if corner.x + piece.canvas.width() > @layout.edge() { corner = Point { x: 0.0, y: @y } }
+    @canvas.place(piece.canvas, corner)
+    @y = max(@y, corner.y + piece.y)
+    corner.x += piece.canvas.width() + margin
+  }
 }
 
 fn Sheet.draw_panel(edit self, panel: Panel, blamed: Map<Text, Constraint>) {

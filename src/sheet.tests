@@ -50,3 +50,13 @@ test "a name can't add markup" {
   sheet = sheet_of(mill_lane.replace("MH2", "<script>&").replace("Mill Lane", "</title><script>"))
   expect not sheet.contains("<script") and sheet.contains("&lt;script&gt;&amp;")
 }
+
+test "short runs go side by side, below the long one" {
+  corners = sheet_of(mill_lane)
+    .lines()
+    .filter_map(line => line.cut_text("translate(").1)
+    .map(rest => rest.cut(')').0.words().map(word => word.to_float() else panic("a number")))
+  expect corners.size == 3 and corners[0][0] == 0.0
+  expect corners[1][0] == 0.0 and corners[1][1] > corners[0][1]
+  expect corners[2][0] > 400.0 and corners[2][1] == corners[1][1]
+}
