@@ -164,8 +164,8 @@ fn Profile.draw_manhole(self, edit canvas: Canvas, station: Station) {
   }
 }
 
-fn Profile.draw_plant_inlet(self, edit canvas: Canvas, x: F64, invert: Int, arrival: Int) {
-  style = if arrival < invert { "bad" } else { "good" }
+fn Profile.draw_plant_inlet(self, edit canvas: Canvas, x: F64, invert: Int, floor: Int) {
+  style = if floor < invert { "bad" } else { "good" }
   y = @y(invert)
   canvas.horizontal("{style}-line", x - 14.0, x + 52.0, y)
   canvas.text(:small, x + 12.0, y - 18.0, "Inlet", style)

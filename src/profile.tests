@@ -55,6 +55,7 @@ test "a branch that joins high up has an arrow down to the floor" {
 test "the plant's inlet is marked, and nothing is blamed if the line reaches it" {
   svg = drawing("")
   expect svg.contains("class='good-line' points='686.0,350.0 752.0,350.0'")
+  expect svg.contains("class='drop' points='700.0,270.0 700.0,343.0'")
   expect not svg.contains("class='blame'") and not svg.contains("Forced down")
 }
 

@@ -28,8 +28,11 @@ pub fn Run.title(self) -> Text {
 
 pub fn Station.drop_height(self) -> Int? { (try @inlet) - (try @outlet) }
 
-// The level of the lowest pipe at this manhole.
-pub fn Station.floor(self) -> Int { @outlet else @inlet else panic("a manhole has a pipe") }
+// The level of the bottom of the manhole. The plant's reaches down to its inlet.
+pub fn Station.floor(self) -> Int {
+  lowest_pipe = @outlet else @inlet else panic("a manhole has a pipe")
+  if @plant_invert is some(invert) { min(lowest_pipe, invert) } else { lowest_pipe }
+}
 
 pub fn Station.depth_to(self, invert: Int?) -> Int? { @manhole.ground - (try invert) }
 
