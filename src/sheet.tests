@@ -60,3 +60,13 @@ test "short runs go side by side, below the long one" {
   expect corners[1][0] == 0.0 and corners[1][1] > corners[0][1]
   expect corners[2][0] > 400.0 and corners[2][1] == corners[1][1]
 }
+
+test "a damaged survey is refused or drawn, and never crashes the program" (
+  position: u16,
+  byte: u8,
+) {
+  var bytes = copy mill_lane.bytes
+  bytes[Int(position) % bytes.size] = byte
+  network = survey.parse(bytes.utf8_lossy()) catch _ { return }
+  expect svg(Schedule(network)).ends_with("</svg>\n")
+}
