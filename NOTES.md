@@ -17,3 +17,22 @@
    other set of levels would have reached the plant.
 6. The printed levels, falls, drops and depths agree exactly, to the millimeter.
 7. If the line arrives too low, the sheet says so, and names the constraint that forced it down.
+
+## Other rules
+- A pipe goes over or under a crossing, whichever lets it end higher. There's no limit on depth.
+- A drop goes in a manhole wherever the outlet has to start lower: at a junction, before a crossing
+  or a dip, or above ground that's steeper than the pipe may be. The plant takes any spare height.
+- Lengths are on plan. Cover, clearance and a pipe's height are measured vertically.
+- A manhole is a point. A crossing has to fit between its pipe's two manholes, and is only checked
+  against that pipe.
+- Cover and clearance have no defaults. A survey that needs one and doesn't give it is refused.
+- A number finer than a millimeter, or beyond 10 km, is refused. So is a pipe with no fall in whole
+  millimeters between its permitted slopes, and a slope outside 1:1 to 1:1000000.
+- Several pipes may end at the plant. Each gets its own verdict.
+- One constraint is named for each line that's too low, even if several tie. Along a line it's the
+  last one that binds. The place is given along its pipe, as in the survey, while a table's
+  distances are along the run.
+- At a junction, the branch that has come furthest carries on as the run. Runs are listed longest
+  first, and one of more than ten pipes is drawn in parts. The whole sheet has one pair of scales.
+- A printed slope is rounded to a tenth, a gap is rounded down, and a deepest trench is rounded up.
+- The sheet is still saved when the line is too low, and is never saved over the survey.
