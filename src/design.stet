@@ -15,11 +15,15 @@ pub fn lay_all(network: Network) -> List<Levels> {
   var laid = List<Levels>()
   for at, pipe in network.pipes {
     invariant laid.size == at and ceilings.size == network.pipes.size
+
+    // The pipes laid so far keep the limits, and couldn't be shallower.
     invariant every done in 0..at {
       can_lay(network, laid, done, laid[done].start, laid[done].end)
     }
 
     invariant every done in 0..at { is_shallowest(network, laid, done) }
+
+    // Each ceiling is the least that its inlets allow so far.
     invariant every inlet in 0..at {
       if network.pipes[inlet].next is some(outlet) {
         ceilings[outlet]
@@ -36,11 +40,6 @@ pub fn lay_all(network: Network) -> List<Levels> {
     }
 
     levels = laying.lay(pipe, ceilings[at])
-    prove is_under_inlets(network, laid, at, levels.start)
-    prove every start: Int, end: Int {
-      if can_lay(network, laid, at, start, end) { start <= ceilings[at] }
-    }
-
     laid.push(levels)
     if pipe.next is some(next) {
       ceilings[next] =

@@ -20,8 +20,6 @@ pub fn lay(pipe: Pipe, ceiling: Int) -> Levels {
 
   var best = highest_with_fall(pipe, top, least_fall)
   for fall in least_fall + 1..greatest_fall + 1 {
-    invariant best.start <= top and is_acceptable(pipe, best.start, best.end)
-    invariant least_fall <= best.start - best.end < fall
     invariant every start: Int, end: Int {
       if start <= top and least_fall <= start - end < fall and is_clear(pipe, start, end) {
         end < best.end or (end == best.end and start <= best.start)

@@ -46,9 +46,6 @@ proof fn line_stays_below(
 ) {
   require top - fall * a <= a_level and top - fall * b <= b_level and a <= at <= b
   claim (top - fall * at) * (b - a) <= a_level * (b - at) + b_level * (at - a)
-
-  prove (top - fall * a) * (b - at) <= a_level * (b - at)
-  prove (top - fall * b) * (at - a) <= b_level * (at - a)
 }
 
 // The rules only look at one edge of a crossing. This covers its whole width.
@@ -76,7 +73,6 @@ proof fn ends_highest_before(network: Network, laid: [Levels], other: [Levels], 
   if count > 0 {
     last = count - 1
     ends_highest_before(network, laid, other, last)
-    prove can_lay(network, other, last, other[last].start, other[last].end)
     prove can_lay(network, laid, last, other[last].start, other[last].end)
   }
 }
