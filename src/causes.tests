@@ -3,7 +3,7 @@ import ./samples { main_at, network_of, pipe_between, pipe_crossing }
 
 // The cause of the last pipe's level, with a step of 20 mm at each manhole.
 fn cause_in(pipes: [Pipe]) -> Cause {
-  network = Network { ..network_of(pipes), step: 20 }
+  network = network_of(pipes, step: 20)
   trace_back(network, network.inlets(), design.lay_all(network), pipes.size - 1)
 }
 

@@ -46,16 +46,99 @@ pub fn Pipe.ground(self) -> List<GroundPoint> {
 // The height of the outside top of the pipe above its invert.
 pub fn Pipe.height(self) -> Int { @size.bore + @size.wall }
 
-pub data Network {
-  title: Text,
-  pipes: List<Pipe>,     // each one before the pipe that it drains into
-  plant_invert: Level,   // the lowest level at which a pipe may arrive
-  step: Distance,        // the least drop from a manhole's inlets to its outlet
-  matches_crowns: Bool,  // whether a larger outlet's crown has to be as low as its inlets' crowns
+pub type Network {
+  pub title: Text,
+  pub readonly pipes: List<Pipe>,  // each one before the pipe that it drains into
+  pub readonly plant: Manhole,
+  pub plant_invert: Level,   // the lowest level at which a pipe may arrive
+  pub step: Distance,        // the least drop from a manhole's inlets to its outlet
+  pub matches_crowns: Bool,  // whether a larger outlet's crown has to be as low as its inlets'
 }
   where every at, pipe in pipes {
     if pipe.next is some(next) { at < next < pipes.size }
   }
+  // A pipe's `next` leaves the manhole where it ends, and it has none only if it ends at the plant.
+  claim every pipe in @pipes { is_linked(pipe, @pipes, @plant) }
+  claim has_single_outlets(@pipes, @plant)
+
+pub spec fn is_linked(pipe: Pipe, pipes: [Pipe], plant: Manhole) -> Bool {
+  if pipe.next is some(next) { pipes.get(next)?.from == pipe.to } else { pipe.to == plant }
+}
+
+// No two pipes leave one manhole, and none leaves the plant.
+pub spec fn has_single_outlets(pipes: [Pipe], plant: Manhole) -> Bool {
+  every at, pipe in pipes {
+    pipe.from.name != plant.name
+      and every later in at + 1..pipes.size { pipes[later].from.name != pipe.from.name }
+  }
+}
+
+// Each pipe ends at the plant, or where a later one starts.
+pub spec fn is_in_drainage_order(pipes: [Pipe], plant: Manhole) -> Bool {
+  every at, pipe in pipes {
+    pipe.to == plant or any later in at + 1..pipes.size { pipes[later].from == pipe.to }
+  }
+}
+
+// Joins pipes at their manholes, whatever `next` they came with.
+pub fn Network.join(
+  pipes: [Pipe],
+  plant: Manhole,
+  plant_invert: Level,
+  title: Str,
+  step: Distance,
+  matches_crowns: Bool,
+) -> Network? {
+  claim (result is not none)
+    == (has_single_outlets(pipes, plant) and is_in_drainage_order(pipes, plant))
+  claim if result is some(network) {
+    network.plant == plant
+      and network.pipes.size == pipes.size
+      and every at, pipe in network.pipes { pipe == Pipe { ..pipes[at], next: pipe.next } }
+  }
+
+  claim if result is some(network) {
+    network.plant_invert == plant_invert
+      and network.step == step
+      and network.matches_crowns == matches_crowns
+  }
+
+  var outlets = Map<Text, Size>()
+  for at, pipe in pipes {
+    invariant every done in 0..at { outlets.get(pipes[done].from.name) == done }
+    invariant every name, outlet in outlets { outlet < at and pipes[outlet].from.name == name }
+
+    if outlets.has(pipe.from.name) { return none }
+    outlets[pipe.from.name] = at
+  }
+
+  if outlets.has(plant.name) { return none }
+
+  var linked = List<Pipe>()
+  for at, pipe in pipes {
+    invariant linked.size == at
+    invariant every done in 0..at {
+      linked[done] == Pipe { ..pipes[done], next: linked[done].next }
+    }
+
+    invariant every done in 0..at { is_linked(linked[done], pipes, plant) }
+    invariant every done in 0..at {
+      if linked[done].next is some(next) { done < next < pipes.size }
+    }
+
+    next = outlets.get(pipe.to.name)
+    drains = if next is some(outlet) {
+      outlet > at and pipes[outlet].from == pipe.to
+    } else {
+      pipe.to == plant
+    }
+
+    if not drains { return none }
+    linked.push(Pipe { ..pipe, next })
+  }
+
+  Network { title, pipes: linked, plant, plant_invert, step, matches_crowns }
+}
 
 // How far the invert has to drop from one pipe to the next.
 pub fn Network.least_drop(self, inlet: Pipe, outlet: Pipe) -> Int {

@@ -11,9 +11,18 @@ pub proof fn no_pipe_runs_uphill(network: Network) {
   claim every levels in lay_all(network) { levels.end < levels.start }
 }
 
+// This goes by the manholes' names, as the engineer does, and not by `next`.
 pub proof fn no_outlet_is_above_an_inlet(network: Network, inlet: Size, outlet: Size) {
-  require inlet < network.pipes.size and network.pipes[inlet].next == outlet
+  require inlet < network.pipes.size and outlet < network.pipes.size
+  require network.pipes[inlet].to.name == network.pipes[outlet].from.name
   claim lay_all(network)[outlet].start <= lay_all(network)[inlet].end
+  claim lay_all(network)[outlet].start <= lay_all(network)[inlet].end - network.step
+  claim if network.matches_crowns {
+    lay_all(network)[outlet].start + network.pipes[outlet].size.bore
+      <= lay_all(network)[inlet].end + network.pipes[inlet].size.bore
+  }
+
+  prove network.pipes[inlet].next == outlet
 }
 
 // The rules only look at the points where the ground is known. This covers all the way between

@@ -36,6 +36,15 @@ pub fn pipe_crossing(crossings: [Crossing]) -> Pipe {
   Pipe { ..pipe_between(10_000, 10_000), crossings: copy crossings }
 }
 
-pub fn network_of(pipes: [Pipe]) -> Network {
-  Network { title: "Sample", pipes: copy pipes, plant_invert: 7000, step: 0, matches_crowns: false }
+// Names the manholes so that each pipe drains into its `next`. A pipe's ground at its end has to be
+// that of the next one's start.
+pub fn network_of(pipes: [Pipe], step: Distance = 0, matches_crowns: Bool = false) -> Network {
+  var named = copy pipes
+  for at, edit pipe in named {
+    pipe.from.name = "M{at}"
+    pipe.to.name = if pipe.next is some(next) { "M{next}" } else { "Works" }
+  }
+
+  Network.join(named, named[named.size - 1].to, 7000, "Sample", step, matches_crowns)
+    else panic("the sample's pipes don't meet")
 }

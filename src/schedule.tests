@@ -1,7 +1,7 @@
 // Compares the printed report with a model that tries every pair of levels. The sewers are tiny, so
 // that it can, and so that ties and roundings are common. The model calls none of the real code.
 import random
-import ./network { Crossing }
+import ./network { Crossing, Manhole }
 import ./report
 import ./survey
 
@@ -172,8 +172,8 @@ fn check_causes(seed: u64) {
     if cause.arrival_without is some(level) { expect level >= arrival.level }
     if cause.steepened_by is not none { continue }
 
-    var bare = copy network
-    for edit pipe in bare.pipes {
+    var pipes = copy network.pipes
+    for edit pipe in pipes {
       is_named = pipe.from.name == cause.pipe.from.name
       pipe.from.ground = 999
       pipe.to.ground = 999
@@ -186,6 +186,9 @@ fn check_causes(seed: u64) {
       }
     }
 
+    plant = Manhole { ..network.plant, ground: 999 }
+    bare = Network.join(pipes, plant, 999, "", network.step, network.matches_crowns)
+      else panic("the same pipes were joined before")
     expect design.lay_all(bare)[arrival.pipe].end == arrival.level
   }
 }

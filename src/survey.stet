@@ -178,20 +178,14 @@ fn Survey.network(self) -> Network {
     }
   }
 
-  order = @drainage_order()
-  var positions = Map<Text, Size>()
-  for position, name in order { positions[name] = position }
-
-  Network {
-    title: @title else "Sewer to {plant.name}",
-    pipes: order.map(name => {
-      pipe = @pipes[@outlets[name]]
-      Pipe { ..pipe, next: positions.get(pipe.to.name) }
-    }),
-    plant_invert: plant.invert,
-    step: @step else 0,
-    matches_crowns: @matches_crowns else false,
-  }
+  Network.join(
+    @drainage_order().map(name => @pipes[@outlets[name]]),
+    @manholes[plant.name],
+    plant.invert,
+    @title else "Sewer to {plant.name}",
+    @step else 0,
+    @matches_crowns else false,
+  ) else panic("each manhole has one outlet, and the pipes are in order")
 }
 
 // Lists the manholes so that each comes before the one that it drains to.
