@@ -1,0 +1,151 @@
+// Generates sewers for the tests, and writes them as surveys. All numbers are in millimeters.
+import random { Rng }
+
+// Its slopes are from 1:`flattest` to `steepest`%.
+pub data Gauge { bore: Int, wall: Int, flattest: Int, steepest: Int }
+
+pub data Obstacle {
+  name: Text,
+  at: Int,
+  top: Int,
+  size: Int,
+  width: Int,
+  clearance: Int,
+  under: Bool = false,
+}
+
+// Manhole `from` and its outlet, which leads to the lower-numbered manhole `to`. The plant is 0.
+pub data Link {
+  from: Int,
+  to: Int,
+  ground: Int,
+  length: Int,
+  gauge: Gauge,
+  cover: Int,
+  dips: List<(Int, Int)>,  // a distance and a level
+  obstacles: List<Obstacle> = [],
+}
+
+// Link i leaves manhole i + 1. `cover` and `clearance` are the survey's defaults.
+pub data Site {
+  links: List<Link>,
+  cover: Int,
+  clearance: Int,
+  step: Int,
+  crowns: Bool,
+  plant_ground: Int,
+  invert: Int,
+}
+
+// In a tiny sewer a model can try every level, and ties and roundings are common. In a crowded one,
+// pipes often have to thread between crossings.
+pub table Kind | max_links: Int | max_obstacles: Int {
+  tiny         | 5              | 4
+  crowded      | 3              | 12
+}
+
+// `datum` is the lowest ground, which may be below zero.
+type Generator { rng: Rng, kind: Kind, datum: Int }
+
+pub fn random_site(seed: u64, kind: Kind) -> Site {
+  var generator = Generator { rng: random.new(seed), kind, datum: 0 }
+  generator.datum = generator.between(-50, 160)
+  generator.site()
+}
+
+fn Generator.between(edit self, least: Int, most: Int) -> Int {
+  least + @rng.below(most - least + 1)
+}
+
+fn Generator.ground(edit self) -> Int { @datum + @between(0, 40) }
+
+fn Generator.site(edit self) -> Site {
+  gauges = [@gauge(2), @gauge(3), @gauge(5)]
+  var links = List<Link>()
+  for from in 1..=@between(1, @kind.max_links) { links.push(@link(from, gauges)) }
+
+  Site {
+    links,
+    cover: links[0].cover,
+    clearance: @between(0, 2),
+    step: @between(0, 2),
+    crowns: @between(0, 1) == 0,
+    plant_ground: @ground(),
+    invert: @datum + @between(-40, 20),
+  }
+}
+
+fn Generator.gauge(edit self, bore: Int) -> Gauge {
+  Gauge { bore, wall: @between(0, 2), flattest: @between(10, 60), steepest: @between(15, 50) }
+}
+
+fn Generator.link(edit self, from: Int, gauges: [Gauge]) -> Link {
+  length = @between(20, 120)
+  var dips = List<(Int, Int)>(), obstacles = List<Obstacle>()
+  for _ in 0..@between(0, 3) {
+    at = @between(1, length - 1)
+    if dips.all(dip => dip.0 != at) { dips.push((at, @ground())) }
+  }
+
+  for number in 0..@between(0, @kind.max_obstacles) {
+    obstacles.push(@obstacle("X{from}/{number}", length))
+  }
+
+  Link {
+    from,
+    to: @between(0, from - 1),
+    ground: @ground(),
+    length,
+    gauge: gauges[@between(0, gauges.size - 1)],
+    cover: @between(0, 4),
+    dips,
+    obstacles,
+  }
+}
+
+fn Generator.obstacle(edit self, name: Str, length: Int) -> Obstacle {
+  size = @between(1, 4)
+  width = if @between(0, 2) == 0 { @between(1, 12) } else { size }
+  reach = width.ceil_div(2)
+  Obstacle {
+    name,
+    at: @between(reach, length - reach),
+    top: @datum + @between(-25, 35),
+    size,
+    width,
+    clearance: @between(0, 2),
+    under: @between(0, 2 * @kind.max_obstacles) == 0,
+  }
+}
+
+pub fn Site.text(self) -> Text {
+  var text = """
+    cover {@cover}e-3
+    clearance {@clearance}e-3
+    step {@step}e-3
+    match {if @crowns { "crowns" } else { "inverts" }}
+    plant M0 ground {@plant_ground}e-3 invert {@invert}e-3
+
+    """
+  var gauges = List<Gauge>()
+  for link in @links {
+    gauges.push_unique(link.gauge)
+    text += "\nmanhole M{link.from} ground {link.ground}e-3"
+    text += "\npipe M{link.from} M{link.to} length {link.length}e-3 size {link.gauge.bore}"
+    if link.cover != @cover { text += " cover {link.cover}e-3" }
+    for (at, level) in link.dips { text += "\nground at {at}e-3 level {level}e-3" }
+    for other in link.obstacles {
+      text += "\ncrossing {other.name} at {other.at}e-3 top {other.top}e-3 size {other.size}"
+      if other.width != other.size { text += " width {other.width}" }
+      if other.clearance != @clearance { text += " clearance {other.clearance}e-3" }
+      if other.under { text += " under" }
+    }
+  }
+
+  for Gauge { bore, wall, flattest, steepest } in gauges {
+    text += "\nsize {bore} flattest 1:{flattest} steepest {steepest}%"
+    if wall > 0 { text += " wall {wall}" }
+  }
+
+  text
+}
