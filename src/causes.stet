@@ -1,7 +1,7 @@
 // Works out which constraint set the level at which a line reaches the plant.
 import ./laying
 import ./network { Crossing, GroundPoint, Levels, Network, Pipe }
-import ./rules { is_clear, is_covered_at, misses }
+import ./rules { is_covered, is_covered_at, passes_under }
 import ./units { Distance, max_millimeters }
 
 pub type Constraint = cover(GroundPoint) | crossing(Crossing)
@@ -48,38 +48,61 @@ pub fn trace_back(network: Network, inlets: [List<Int>], laid: [Levels], last: I
 // Returns the constraint that keeps a pipe from ending higher, and any crossing that steepens it.
 // Returns none if only an inlet does.
 fn what_holds_down(pipe: Pipe, levels: Levels) -> (Constraint, Crossing?)? {
-  // Of all the pipes that end a millimeter higher, the flattest is the lowest. So whatever it's too
-  // high for rules out the others as well.
+  // This takes the flattest pipe that ends a millimeter higher, and lifts its start until it's too
+  // high for something. That rules out all the steeper ones as well.
+  end = levels.end + 1
   least_fall = pipe.size.flattest.least_fall(pipe.length)
-  constraint = try last_broken(pipe, levels.end + 1 + least_fall, least_fall)
+  for fall in least_fall..levels.fall() + 1 {
+    constraint = last_broken(pipe, levels, end + fall, fall) else continue
+    if fall == least_fall { return (constraint, none) }
 
-  // But it can also be too low, for a crossing that the real pipe passes over.
-  if constraint is :crossing(crossing)
-      and levels.start > laying.highest_start_under_crossing(pipe, levels.fall(), crossing) {
-    beyond = last_broken(pipe, levels.start + 1, levels.fall())
-      else panic("a steep pipe with room to rise would have been laid flatter")
-    return (beyond, crossing)
+    // The one before it must have been too low for a crossing, and then so are the flatter ones.
+    steepened_by = pipe.crossings.first_where(crossing => {
+      not is_laid_under(pipe, levels.start, levels.fall(), crossing)
+        and end + fall - 1 < laying.lowest_start_over_crossing(pipe, fall - 1, crossing)
+    }) else panic("a pipe with room to lie flatter would have been laid flatter")
+
+    return (constraint, steepened_by)
   }
 
-  (constraint, none)
+  none
 }
 
-// Returns a constraint that a pipe at this level would break. It's the one furthest downstream,
-// since easing any before that one wouldn't let the pipe rise.
-fn last_broken(pipe: Pipe, start: Int, fall: Distance) -> Constraint? {
-  claim (result is none) == is_clear(pipe, start, start - fall)
+// Of the constraints above a pipe at `levels`, returns one that it would be too high for with this
+// start and fall. It's the one furthest downstream, since easing any before that one wouldn't let
+// the pipe rise.
+fn last_broken(pipe: Pipe, levels: Levels, start: Int, fall: Distance) -> Constraint? {
+  claim (result is none)
+    == (is_covered(pipe, start, start - fall) and every crossing in pipe.crossings {
+      if passes_under(pipe, levels.start, levels.end, crossing) {
+        passes_under(pipe, start, start - fall, crossing)
+      }
+    })
+
   claim if result is some(:cover(point)) { not is_covered_at(pipe, start, start - fall, point) }
-  claim if result is some(:crossing(crossing)) { not misses(pipe, start, start - fall, crossing) }
+  claim if result is some(:crossing(crossing)) {
+    not passes_under(pipe, start, start - fall, crossing)
+  }
 
   ground = pipe.ground()
   last_point =
     ground.last_where(point => start > laying.highest_start_under_ground(pipe, fall, point))
-  last_crossing = pipe.crossings.last_where(crossing => laying.hits(pipe, start, fall, crossing))
+  last_crossing = pipe.crossings.last_where(crossing => {
+    is_laid_under(pipe, levels.start, levels.fall(), crossing)
+      and not is_laid_under(pipe, start, fall, crossing)
+  })
+
   if last_point is some(point) and (last_crossing?.near_edge else 0) <= point.at {
     return :cover(point)
   }
 
   :crossing(try last_crossing)
+}
+
+fn is_laid_under(pipe: Pipe, start: Int, fall: Distance, crossing: Crossing) -> Bool {
+  claim result == passes_under(pipe, start, start - fall, crossing)
+
+  start <= laying.highest_start_under_crossing(pipe, fall, crossing)
 }
 
 // Lays the line again from pipe `first` to the plant, without one of that pipe's crossings.

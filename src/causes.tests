@@ -57,3 +57,19 @@ test "a main that keeps the pipe steep is named too" {
   cause = cause_in([pipe_crossing([over, under])])
   expect cause.constraint == :crossing(under) and cause.steepened_by == over
 }
+
+test "a main that the steep pipe clears with room to spare isn't said to keep it steep" {
+  over = main_at(9900, 8000)
+  under = main_at(40_100, 8400)
+  cause = cause_in([pipe_crossing([over, main_at(20_000, 7600), under])])
+  expect cause.constraint == :crossing(under) and cause.steepened_by == over
+}
+
+test "of constraints that tie, the one furthest downstream is named" {
+  gas = main_at(20_100, 8500)
+  (early, late) = (GroundPoint { at: 10_000, level: 9100 }, GroundPoint { at: 30_000, level: 8900 })
+  pipe = pipe_crossing([gas])
+  expect cause_in([Pipe { ..pipe, surveyed: [early] }]).constraint == :crossing(gas)
+  expect cause_in([Pipe { ..pipe, surveyed: [early, late] }]).constraint == :cover(late)
+  expect cause_in([pipe_crossing([main_at(10_100, 8600), gas])]).constraint == :crossing(gas)
+}

@@ -36,16 +36,18 @@ pub spec fn is_covered(pipe: Pipe, start: Int, end: Int) -> Bool {
 
 // A falling pipe comes closest to a crossing at its near edge from below, or its far edge from
 // above.
+pub spec fn passes_under(pipe: Pipe, start: Int, end: Int, crossing: Crossing) -> Bool {
+  highest = crossing.top - crossing.height - crossing.clearance
+  is_below(pipe, start, end, crossing.near_edge, highest)
+}
+
+pub spec fn passes_over(pipe: Pipe, start: Int, end: Int, crossing: Crossing) -> Bool {
+  is_above(pipe, start, end, crossing.far_edge, crossing.top + crossing.clearance)
+}
+
 pub spec fn misses(pipe: Pipe, start: Int, end: Int, crossing: Crossing) -> Bool {
-  is_below(
-    pipe,
-    start,
-    end,
-    crossing.near_edge,
-    crossing.top - crossing.height - crossing.clearance,
-  )
-    or (not crossing.must_pass_under
-      and is_above(pipe, start, end, crossing.far_edge, crossing.top + crossing.clearance))
+  passes_under(pipe, start, end, crossing)
+    or (not crossing.must_pass_under and passes_over(pipe, start, end, crossing))
 }
 
 pub spec fn is_clear(pipe: Pipe, start: Int, end: Int) -> Bool {

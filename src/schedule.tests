@@ -1,7 +1,125 @@
 // Checks the reasons that are given for a line that's too low, on generated sewers.
+import ./model { Line, Model, falls, in_meters, least_drop, surface }
+import ./report
 import ./network { Crossing, Manhole }
 import ./sites { Gauge, Kind, Link, Obstacle, Site, random_site }
 import ./survey
+
+type Limit = ground(Int, Int) | obstacle(Obstacle)
+
+fn is_below(line: Line, limit: Limit) -> Bool {
+  match limit {
+    :ground(at, level) => line.is_buried(at, level)
+    :obstacle(other) => line.is_under(other, other.clearance)
+  }
+}
+
+// The limits that keep a pipe from ending a millimeter higher by themselves, at any permitted
+// slope. If there are none, those that do so together with a crossing that the pipe passes over.
+fn binding_limits(site: Site, line: Line) -> List<(Limit, Obstacle?)> {
+  link = line.link
+  higher = falls(link).map(fall => Line { link, start: line.end + 1 + fall, end: line.end + 1 })
+  limits = surface(site, link).map(((at, level)) => Limit.ground(at, level))
+    + link.obstacles.map(other => Limit.obstacle(other))
+
+  var alone = List<(Limit, Obstacle?)>(), paired = List<(Limit, Obstacle?)>()
+  for limit in limits {
+    if not is_below(line, limit) { continue }
+    left = higher.filter(trial => is_below(trial, limit))
+    if left.is_empty() { alone.push((limit, none)) }
+    for other in link.obstacles {
+      if line.is_over(other, 0) and not left.any(trial => trial.is_over(other, other.clearance)) {
+        paired.push((limit, other))
+      }
+    }
+  }
+
+  if alone.is_empty() { paired } else { alone }
+}
+
+fn wording(link: Link, limit: Limit) -> Text {
+  along = "along the pipe from M{link.from} to M{link.to}"
+  match limit {
+    :ground(at, level) => {
+      var place = "{in_meters(at)} {along}"
+      if at == 0 { place = "M{link.from}" }
+      if at == link.length { place = "M{link.to}" }
+      "the cover of {in_meters(link.cover)} at {place}, where the ground is {in_meters(level)}"
+    }
+    :obstacle(other) => {
+      gap = in_meters(other.clearance)
+      "{other.name}, at {in_meters(other.at)} {along}, which has to pass {gap} under it"
+    }
+  }
+}
+
+// Every true account of why the pipe from manhole `last` arrives where it does. It looks upstream
+// from manhole `from`, below which the line loses `fallen` and `dropped`. Ties give several.
+fn true_reasons(
+  expected: Model,
+  last: Int,
+  from: Int,
+  fallen: Int,
+  dropped: Int,
+) -> List<List<Text>> {
+  (site, line) = (expected.site, expected.line(from))
+  link = line.link
+  var found = List<List<Text>>()
+  for (limit, over) in binding_limits(site, line) {
+    var sentences: List<Text> = ["Forced down by {wording(link, limit)}."]
+    if over is some(other) {
+      sentences.push("That pipe can't lie flatter, as it has to pass over {other.name}.")
+    }
+
+    if from != last {
+      sentences.push(
+        "The line is down to {in_meters(line.end)} at M{link.to}. From there, the flattest "
+          + "permitted slopes take {in_meters(fallen)}, and the least drops at manholes take "
+          + "{in_meters(dropped)}."
+      )
+    }
+
+    if limit is :obstacle(named) {
+      var eased = copy site
+      eased.links[from - 1].obstacles.retain(other => other.name != named.name)
+      sentences.push("Without that crossing, it would arrive at {Model(eased).arrival(last)}.")
+    }
+
+    found.push(sentences)
+  }
+
+  if not found.is_empty() { return found }
+
+  flattest = falls(link).min() else panic("some fall is permitted")
+  for inlet in site.links {
+    step = least_drop(site, inlet, link)
+    if inlet.to == from and expected.line(inlet.from).end - step - flattest == line.end {
+      found.append(true_reasons(expected, last, inlet.from, fallen + flattest, dropped + step))
+    }
+  }
+
+  found
+}
+
+fn check_reasons(site: Site) {
+  expected = Model(site)
+  lines = report.text(Schedule(survey.parse(site.text()))).lines().map(line => Text(line))
+  for last in expected.last_manholes() {
+    headline = lines.find(expected.headline(last)) else panic("a headline is missing")
+    below = lines[headline + 1..]
+    count = below.find_where(line => not line.starts_with("  ")) else panic("the runs follow")
+    reasons = below[..count].map(line => Text(line.trim()))
+    if expected.is_too_low(last) {
+      expect true_reasons(expected, last, last, 0, 0).has(reasons)
+    } else {
+      expect reasons.is_empty()
+    }
+  }
+}
+
+test "the reasons that are printed are true of the model, to the millimeter" (seed: u64) {
+  check_reasons(random_site(seed, each(Kind.tiny, :crowded)))
+}
 
 // Lays the network again with only the named constraint, and all other ground far above it.
 fn check_causes(site: Site) {
