@@ -1,7 +1,12 @@
 // Works out which constraint set the level at which a line reaches the plant.
+part cause_lemmas
+
 import ./laying
 import ./network { Crossing, GroundPoint, Levels, Network, Pipe }
-import ./rules { is_covered, is_covered_at, passes_under }
+import ./rules {
+  has_permitted_slope, is_acceptable, is_covered, is_covered_at, keeps_limits, passes_over,
+  passes_under, scaled_invert,
+}
 import ./units { Distance, max_millimeters }
 
 pub type Constraint = cover(GroundPoint) | crossing(Crossing)
@@ -16,8 +21,58 @@ pub data Cause {
   arrival_without: Int?,    // where the line would arrive if the constraint, a crossing, were moved
 }
 
+pub spec fn is_on(pipe: Pipe, constraint: Constraint) -> Bool {
+  match constraint {
+    :cover(point) => pipe.surveyed.has(point)
+      or (point.at == 0 and point.level == pipe.from.ground)
+      or (point.at == pipe.length and point.level == pipe.to.ground)
+    :crossing(crossing) => pipe.crossings.has(crossing)
+  }
+}
+
+pub spec fn stays_under(pipe: Pipe, start: Int, end: Int, constraint: Constraint) -> Bool {
+  match constraint {
+    :cover(point) => is_covered_at(pipe, start, end, point)
+    :crossing(crossing) => passes_under(pipe, start, end, crossing)
+  }
+}
+
+// Whether a pipe keeps to its slopes and to what's named, whatever else it may break.
+pub spec fn heeds(
+  pipe: Pipe,
+  start: Int,
+  end: Int,
+  constraint: Constraint,
+  over: Crossing?,
+) -> Bool {
+  has_permitted_slope(pipe, start, end)
+    and stays_under(pipe, start, end, constraint)
+    and if over is some(crossing) { passes_over(pipe, start, end, crossing) } else { true }
+}
+
+// Whether what's named is on the pipe, and keeps it from ending above `levels`. With two named,
+// that can only be said of the next millimeter. The slot between them is then under a millimeter
+// high, and may still hold some higher whole-millimeter levels, which a third constraint rules out.
+pub spec fn holds_down(
+  pipe: Pipe,
+  levels: Levels,
+  constraint: Constraint,
+  over: Crossing?,
+) -> Bool {
+  is_on(pipe, constraint)
+    and (if over is some(crossing) { pipe.crossings.has(crossing) } else { true })
+    and heeds(pipe, levels.start, levels.end, constraint, over)
+    and every start: Int, end: Int {
+      if heeds(pipe, start, end, constraint, over) {
+        if over is none { end <= levels.end } else { end != levels.end + 1 }
+      }
+    }
+}
+
 // Follows the line upstream from pipe `last`, for as long as nothing but an inlet holds it down.
 pub fn trace_back(network: Network, inlets: [List<Int>], laid: [Levels], last: Int) -> Cause {
+  proved require keeps_limits(network, laid)
+
   var at = last, later_falls = 0, later_drops = 0
   loop {
     pipe = network.pipes[at]
@@ -48,45 +103,60 @@ pub fn trace_back(network: Network, inlets: [List<Int>], laid: [Levels], last: I
 // Returns the constraint that keeps a pipe from ending higher, and any crossing that steepens it.
 // Returns none if only an inlet does.
 fn what_holds_down(pipe: Pipe, levels: Levels) -> (Constraint, Crossing?)? {
+  proved require is_acceptable(pipe, levels.start, levels.end)
+  claim if result is some((constraint, over)) { holds_down(pipe, levels, constraint, over) }
+  claim if result is none { is_acceptable(pipe, levels.start + 1, levels.end + 1) }
+
   // This takes the flattest pipe that ends a millimeter higher, and lifts its start until it's too
   // high for something. That rules out all the steeper ones as well.
   end = levels.end + 1
   least_fall = pipe.size.flattest.least_fall(pipe.length)
+  proof flattest_is_least(pipe)
   for fall in least_fall..levels.fall() + 1 {
+    invariant fall == least_fall or is_low_enough(pipe, levels, end + fall - 1, end)
+
     constraint = last_broken(pipe, levels, end + fall, fall) else continue
+    proof higher_breaks_it_too(pipe, end + fall, end, constraint)
     if fall == least_fall { return (constraint, none) }
 
     // The one before it must have been too low for a crossing, and then so are the flatter ones.
     steepened_by = pipe.crossings.first_where(crossing => {
       not is_laid_under(pipe, levels.start, levels.fall(), crossing)
-        and end + fall - 1 < laying.lowest_start_over_crossing(pipe, fall - 1, crossing)
+        and not is_laid_over(pipe, end + fall - 1, fall - 1, crossing)
     }) else panic("a pipe with room to lie flatter would have been laid flatter")
 
+    proof lower_hits_it_too(pipe, end + fall - 1, end, steepened_by)
     return (constraint, steepened_by)
   }
 
+  proof can_rise(pipe, levels, levels.start + 1, end)
   none
+}
+
+// Whether other levels are under all that a pipe at `levels` is under.
+spec fn is_low_enough(pipe: Pipe, levels: Levels, start: Int, end: Int) -> Bool {
+  is_covered(pipe, start, end) and every crossing in pipe.crossings {
+    if passes_under(pipe, levels.start, levels.end, crossing) {
+      passes_under(pipe, start, end, crossing)
+    }
+  }
 }
 
 // Of the constraints above a pipe at `levels`, returns one that it would be too high for with this
 // start and fall. It's the one furthest downstream, since easing any before that one wouldn't let
 // the pipe rise.
 fn last_broken(pipe: Pipe, levels: Levels, start: Int, fall: Distance) -> Constraint? {
-  claim (result is none)
-    == (is_covered(pipe, start, start - fall) and every crossing in pipe.crossings {
-      if passes_under(pipe, levels.start, levels.end, crossing) {
-        passes_under(pipe, start, start - fall, crossing)
-      }
-    })
+  claim (result is none) == is_low_enough(pipe, levels, start, start - fall)
+  claim if result is some(constraint) {
+    is_on(pipe, constraint) and not stays_under(pipe, start, start - fall, constraint)
+  }
 
-  claim if result is some(:cover(point)) { not is_covered_at(pipe, start, start - fall, point) }
   claim if result is some(:crossing(crossing)) {
-    not passes_under(pipe, start, start - fall, crossing)
+    passes_under(pipe, levels.start, levels.end, crossing)
   }
 
   ground = pipe.ground()
-  last_point =
-    ground.last_where(point => start > laying.highest_start_under_ground(pipe, fall, point))
+  last_point = ground.last_where(point => not is_buried(pipe, start, fall, point))
   last_crossing = pipe.crossings.last_where(crossing => {
     is_laid_under(pipe, levels.start, levels.fall(), crossing)
       and not is_laid_under(pipe, start, fall, crossing)
@@ -97,6 +167,18 @@ fn last_broken(pipe: Pipe, levels: Levels, start: Int, fall: Distance) -> Constr
   }
 
   :crossing(try last_crossing)
+}
+
+fn is_buried(pipe: Pipe, start: Int, fall: Distance, point: GroundPoint) -> Bool {
+  claim result == is_covered_at(pipe, start, start - fall, point)
+
+  start <= laying.highest_start_under_ground(pipe, fall, point)
+}
+
+fn is_laid_over(pipe: Pipe, start: Int, fall: Distance, crossing: Crossing) -> Bool {
+  claim result == passes_over(pipe, start, start - fall, crossing)
+
+  start >= laying.lowest_start_over_crossing(pipe, fall, crossing)
 }
 
 fn is_laid_under(pipe: Pipe, start: Int, fall: Distance, crossing: Crossing) -> Bool {

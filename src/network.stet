@@ -33,7 +33,10 @@ pub data Pipe {
   surveyed: List<GroundPoint> = [],  // the ground between the manholes, from upstream
   crossings: List<Crossing> = [],
   next: Size? = none,  // the pipe that leaves `to`, or none if that's the plant
-} where size.flattest.least_fall(length) <= size.steepest.greatest_fall(length)
+}
+  where size.flattest.least_fall(length) <= size.steepest.greatest_fall(length),
+    every point in surveyed { point.at <= length },
+    every crossing in crossings { crossing.far_edge <= length }
 
 // The ground over the pipe, from manhole to manhole. It's straight between these points.
 pub fn Pipe.ground(self) -> List<GroundPoint> {

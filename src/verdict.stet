@@ -1,12 +1,14 @@
 // Says whether each line reaches the plant, and why not.
 import ./causes { Cause }
 import ./network { Levels, Network }
+import ./rules { keeps_limits }
 import ./units { meters }
 
 // A pipe that ends at the plant. It has a cause only if it's too low.
 pub data Arrival { pipe: Int, level: Int, cause: Cause? }
 
 pub fn arrivals(network: Network, laid: [Levels]) -> List<Arrival> {
+  proved require keeps_limits(network, laid)
   claim every arrival in result {
     (arrival.cause is not none) == (arrival.level < network.plant_invert)
   }
