@@ -2,9 +2,9 @@
 part cause_lemmas
 
 import ./laying
-import ./network { Crossing, GroundPoint, Levels, Network, Pipe }
+import ./network { Crossing, GroundPoint, Levels, Network, Pipe, lists_inlets }
 import ./rules {
-  has_permitted_slope, is_acceptable, is_covered, is_covered_at, keeps_limits, passes_over,
+  has_permitted_slope, is_acceptable, is_covered, is_covered_at, is_designed, passes_over,
   passes_under, scaled_invert,
 }
 import ./units { Distance, max_millimeters }
@@ -12,6 +12,7 @@ import ./units { Distance, max_millimeters }
 pub type Constraint = cover(GroundPoint) | crossing(Crossing)
 
 pub data Cause {
+  position: Int,  // of the pipe, in the network
   pipe: Pipe,
   levels: Levels,
   constraint: Constraint,
@@ -69,16 +70,56 @@ pub spec fn holds_down(
     }
 }
 
+// Whether pipe `first` drains to pipe `last` by the flattest slopes and the least drops, which
+// total `falls` and `drops`.
+pub spec fn runs_flat(
+  network: Network,
+  laid: [Levels],
+  first: Int,
+  last: Int,
+  falls: Int,
+  drops: Int,
+) -> Bool {
+  decreases max(network.pipes.size - first, 0)
+
+  if laid.size != network.pipes.size or not 0 <= first < laid.size { return false }
+  if first == last { return falls == 0 and drops == 0 }
+  next = network.pipes[first].next else return false
+  outlet = network.pipes[next]
+  fall = outlet.size.flattest.least_fall(outlet.length)
+  step = network.least_drop(network.pipes[first], outlet)
+  laid[next].start == laid[first].end - step
+    and laid[next].end == laid[next].start - fall
+    and runs_flat(network, laid, next, last, falls - fall, drops - step)
+}
+
+// Whether `cause` is what set the level at which pipe `last` ends.
+pub spec fn explains(network: Network, laid: [Levels], cause: Cause, last: Int) -> Bool {
+  0 <= cause.position <= last < laid.size
+    and laid.size == network.pipes.size
+    and cause.pipe == network.pipes[cause.position]
+    and cause.levels == laid[cause.position]
+    and holds_down(cause.pipe, cause.levels, cause.constraint, cause.steepened_by)
+    and runs_flat(network, laid, cause.position, last, cause.later_falls, cause.later_drops)
+    and cause.levels.end - cause.later_falls - cause.later_drops == laid[last].end
+}
+
 // Follows the line upstream from pipe `last`, for as long as nothing but an inlet holds it down.
 pub fn trace_back(network: Network, inlets: [List<Int>], laid: [Levels], last: Int) -> Cause {
-  proved require keeps_limits(network, laid)
+  proved require is_designed(network, laid) and lists_inlets(network, inlets)
+  proved require 0 <= last < laid.size
+  claim explains(network, laid, result, last)
 
   var at = last, later_falls = 0, later_drops = 0
   loop {
+    invariant 0 <= at <= last and laid[at].end - later_falls - later_drops == laid[last].end
+    invariant runs_flat(network, laid, at, last, later_falls, later_drops)
+
     pipe = network.pipes[at]
     levels = laid[at]
     if what_holds_down(pipe, levels) is some((constraint, steepened_by)) {
       return Cause {
+        position: at,
         pipe,
         levels,
         constraint,
@@ -104,8 +145,12 @@ pub fn trace_back(network: Network, inlets: [List<Int>], laid: [Levels], last: I
 // Returns none if only an inlet does.
 fn what_holds_down(pipe: Pipe, levels: Levels) -> (Constraint, Crossing?)? {
   proved require is_acceptable(pipe, levels.start, levels.end)
+  proved require not is_acceptable(pipe, levels.start, levels.end + 1)
   claim if result is some((constraint, over)) { holds_down(pipe, levels, constraint, over) }
   claim if result is none { is_acceptable(pipe, levels.start + 1, levels.end + 1) }
+  claim if result is none {
+    levels.start - levels.end == pipe.size.flattest.least_fall(pipe.length)
+  }
 
   // This takes the flattest pipe that ends a millimeter higher, and lifts its start until it's too
   // high for something. That rules out all the steeper ones as well.
@@ -113,7 +158,9 @@ fn what_holds_down(pipe: Pipe, levels: Levels) -> (Constraint, Crossing?)? {
   least_fall = pipe.size.flattest.least_fall(pipe.length)
   proof flattest_is_least(pipe)
   for fall in least_fall..levels.fall() + 1 {
-    invariant fall == least_fall or is_low_enough(pipe, levels, end + fall - 1, end)
+    invariant every start in end + least_fall..end + fall {
+      is_low_enough(pipe, levels, start, end)
+    }
 
     constraint = last_broken(pipe, levels, end + fall, fall) else continue
     proof higher_breaks_it_too(pipe, end + fall, end, constraint)
@@ -130,6 +177,10 @@ fn what_holds_down(pipe: Pipe, levels: Levels) -> (Constraint, Crossing?)? {
   }
 
   proof can_rise(pipe, levels, levels.start + 1, end)
+  prove if levels.fall() > least_fall { is_acceptable(pipe, levels.start, end) } by {
+    can_rise(pipe, levels, levels.start, end)
+  }
+
   none
 }
 

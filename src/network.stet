@@ -148,8 +148,20 @@ pub fn Network.least_drop(self, inlet: Pipe, outlet: Pipe) -> Int {
   if @matches_crowns { max(@step, outlet.size.bore - inlet.size.bore) } else { @step }
 }
 
+pub spec fn lists_inlets(network: Network, inlets: [List<Int>]) -> Bool {
+  inlets.size == network.pipes.size
+    and (every outlet, listed in inlets {
+      every inlet in listed { 0 <= inlet < outlet and network.pipes[inlet].next == outlet }
+    })
+    and every at, pipe in network.pipes {
+      if pipe.next is some(next) { inlets[next].has(at) }
+    }
+}
+
 // For each pipe, the pipes that drain into it.
 pub fn Network.inlets(self) -> List<List<Int>> {
+  claim lists_inlets(self, result)
+
   var inlets = List<List<Int>>.filled(@pipes.size, [])
   for at, pipe in @pipes {
     if pipe.next is some(next) { inlets[next].push(at) }

@@ -1,9 +1,10 @@
 // The harms that must never happen, proved of the finished design. Nothing calls these lemmas.
+import ./causes { Cause, explains, runs_flat, stays_under }
 import ./design { lay_all }
 import ./network { Crossing, GroundPoint, Levels, Network, Pipe }
 import ./rules {
-  can_lay, is_acceptable, is_above, is_below, is_covered_at, is_shallowest, keeps_limits, misses,
-  scaled_invert,
+  can_lay, has_permitted_slope, is_under_inlets, is_acceptable, is_above, is_below, is_covered_at,
+  is_shallowest, keeps_limits, misses, scaled_invert,
 }
 
 pub proof fn no_pipe_runs_uphill(network: Network) {
@@ -83,5 +84,62 @@ proof fn ends_highest_before(network: Network, laid: [Levels], other: [Levels], 
     last = count - 1
     ends_highest_before(network, laid, other, last)
     prove can_lay(network, laid, last, other[last].start, other[last].end)
+  }
+}
+
+// Whether levels keep to the slopes and the drops, whatever they do about cover and crossings.
+spec fn drains(network: Network, laid: [Levels]) -> Bool {
+  laid.size == network.pipes.size and every at, levels in laid {
+    has_permitted_slope(network.pipes[at], levels.start, levels.end)
+      and is_under_inlets(network, laid, at, levels.start)
+  }
+}
+
+// The engineer isn't sent after the wrong thing. While a constraint that's named by itself stays,
+// moving all the other crossings and raising all the other ground would gain nothing.
+pub proof fn the_named_constraint_forces_the_line_down(
+  network: Network,
+  laid: [Levels],
+  cause: Cause,
+  last: Int,
+  other: [Levels],
+) {
+  require explains(network, laid, cause, last) and cause.steepened_by is none
+  require drains(network, other)
+  require stays_under(
+    cause.pipe,
+    other[cause.position].start,
+    other[cause.position].end,
+    cause.constraint,
+  )
+  claim other[last].end <= laid[last].end
+
+  no_height_is_wasted(
+    network, laid, other, cause.position, last, cause.later_falls, cause.later_drops,
+  )
+}
+
+// Below the pipe that's named, no other levels lose less height.
+proof fn no_height_is_wasted(
+  network: Network,
+  laid: [Levels],
+  other: [Levels],
+  first: Int,
+  last: Int,
+  falls: Int,
+  drops: Int,
+) {
+  require 0 <= first < laid.size and 0 <= last < laid.size
+  require runs_flat(network, laid, first, last, falls, drops) and drains(network, other)
+  require other[first].end <= laid[first].end
+  claim other[last].end <= laid[last].end
+  decreases laid.size - first
+
+  if first != last and network.pipes[first].next is some(next) {
+    fall = laid[next].start - laid[next].end
+    step = laid[first].end - laid[next].start
+    prove other[next].start <= laid[next].start
+    prove other[next].start - other[next].end >= fall
+    no_height_is_wasted(network, laid, other, next, last, falls - fall, drops - step)
   }
 }

@@ -92,3 +92,7 @@ pub spec fn is_shallowest(network: Network, laid: [Levels], at: Int) -> Bool {
     }
   }
 }
+
+pub spec fn is_designed(network: Network, laid: [Levels]) -> Bool {
+  keeps_limits(network, laid) and every at in 0..laid.size { is_shallowest(network, laid, at) }
+}

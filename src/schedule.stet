@@ -8,6 +8,11 @@ import ./verdict { Arrival }
 pub data Schedule { network: Network, runs: List<Run>, arrivals: List<Arrival> }
 
 pub fn Schedule.new(take network: Network) -> Schedule {
+  claim result.is_too_low() == any at, pipe in (old network).pipes {
+    pipe.to.name == (old network).plant.name
+      and design.lay_all(old network)[at].end < (old network).plant_invert
+  }
+
   laid = design.lay_all(network)
   Schedule { runs: runs.divide(network, laid), arrivals: verdict.arrivals(network, laid), network }
 }

@@ -1,23 +1,38 @@
 // Says whether each line reaches the plant, and why not.
-import ./causes { Cause }
+import ./causes { Cause, explains }
 import ./network { Levels, Network }
-import ./rules { keeps_limits }
+import ./rules { is_designed }
 import ./units { meters }
 
 // A pipe that ends at the plant. It has a cause only if it's too low.
 pub data Arrival { pipe: Int, level: Int, cause: Cause? }
 
-pub fn arrivals(network: Network, laid: [Levels]) -> List<Arrival> {
-  proved require keeps_limits(network, laid)
-  claim every arrival in result {
-    (arrival.cause is not none) == (arrival.level < network.plant_invert)
-  }
+pub spec fn is_true_of(network: Network, laid: [Levels], arrival: Arrival) -> Bool {
+  network.pipes.get(arrival.pipe)?.to == network.plant
+    and laid.get(arrival.pipe)?.end == arrival.level
+    and (arrival.cause is not none) == (arrival.level < network.plant_invert)
+    and if arrival.cause is some(cause) {
+      explains(network, laid, cause, arrival.pipe)
+    } else {
+      true
+    }
+}
 
+pub fn arrivals(network: Network, laid: [Levels]) -> List<Arrival> {
+  proved require is_designed(network, laid)
+
+  // Each pipe that ends at the plant has one verdict, and no other pipe has any.
   claim every at, pipe in network.pipes {
-    if pipe.next is none {
-      any arrival in result { arrival.pipe == at and arrival.level == laid[at].end }
+    if pipe.to.name == network.plant.name {
+      any arrival in result { arrival.pipe == at }
     }
   }
+
+  claim every at, arrival in result {
+    every later in at + 1..result.size { arrival.pipe < result[later].pipe }
+  }
+
+  claim every arrival in result { is_true_of(network, laid, arrival) }
 
   inlets = network.inlets()
   var found = List<Arrival>()
