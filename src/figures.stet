@@ -47,10 +47,17 @@ pub fn SpanFigure.of(self, span: Span) -> Text {
   }
 }
 
-// This is the only figure that's rounded to the nearest, and it's to a tenth.
 fn ratio(fall: Int, length: Int) -> Text {
-  tenths = (length * 20 + fall) / (fall * 2)
+  tenths = nearest_tenths(length, fall)
   "1:{tenths / 10}.{tenths % 10}"
+}
+
+// A slope is the only figure that's rounded to the nearest.
+fn nearest_tenths(length: Int, fall: Int) -> Int {
+  require length > 0 and fall > 0
+  claim -fall < 2 * (result * fall - 10 * length) <= fall
+
+  (length * 20 + fall) / (fall * 2)
 }
 
 pub fn crossing_note(span: Span, crossing: Crossing) -> Text {

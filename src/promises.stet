@@ -1,5 +1,8 @@
 // The harms that must never happen, proved of the finished design. Nothing calls these lemmas.
 import ./causes { Cause, explains, runs_flat, stays_under }
+import ./figures { SpanFigure, StationFigure }
+import ./runs { Span, Station, lies_between }
+import ./units { read_thousandths }
 import ./design { lay_all }
 import ./network { Crossing, GroundPoint, Levels, Network, Pipe }
 import ./rules {
@@ -141,5 +144,46 @@ proof fn no_height_is_wasted(
     prove other[next].start <= laid[next].start
     prove other[next].start - other[next].end >= fall
     no_height_is_wasted(network, laid, other, next, last, falls - fall, drops - step)
+  }
+}
+
+// Whether three figures, as they're read back from the page, make an exact subtraction.
+spec fn subtracts(from: Int?, less: Int?, leaves: Int?) -> Bool {
+  from is some(a) and less is some(b) and leaves is some(difference) and a - b == difference
+}
+
+pub proof fn printed_falls_and_lengths_agree(span: Span, upper: Station, lower: Station) {
+  require lies_between(span, upper, lower)
+  claim if SpanFigure.fall.of(span) returns fall {
+    subtracts(
+      read_thousandths(StationFigure.invert_out.of(upper)),
+      read_thousandths(StationFigure.invert_in.of(lower)),
+      read_thousandths(fall),
+    )
+  }
+
+  claim subtracts(
+    read_thousandths(StationFigure.distance.of(lower)),
+    read_thousandths(StationFigure.distance.of(upper)),
+    read_thousandths(SpanFigure.length.of(span)),
+  )
+}
+
+pub proof fn printed_drops_and_depths_agree(station: Station) {
+  spec ground = read_thousandths(StationFigure.ground.of(station))
+  spec inlet = read_thousandths(StationFigure.invert_in.of(station))
+  spec outlet = read_thousandths(StationFigure.invert_out.of(station))
+  claim if station.inlet is not none {
+    inlet == station.inlet
+      and subtracts(ground, inlet, read_thousandths(StationFigure.depth_in.of(station)))
+  }
+
+  claim if station.outlet is not none {
+    outlet == station.outlet
+      and subtracts(ground, outlet, read_thousandths(StationFigure.depth_out.of(station)))
+  }
+
+  claim if station.inlet is not none and station.outlet is not none {
+    subtracts(inlet, outlet, read_thousandths(StationFigure.drop_height.of(station)))
   }
 }

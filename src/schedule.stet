@@ -2,15 +2,18 @@
 import ./causes { Constraint }
 import ./design
 import ./network { Network }
-import ./runs { Run }
-import ./verdict { Arrival }
+import ./runs { Run, shows_design }
+import ./verdict { Arrival, is_true_of }
 
 pub data Schedule { network: Network, runs: List<Run>, arrivals: List<Arrival> }
 
 pub fn Schedule.new(take network: Network) -> Schedule {
-  claim result.is_too_low() == any at, pipe in (old network).pipes {
-    pipe.to.name == (old network).plant.name
-      and design.lay_all(old network)[at].end < (old network).plant_invert
+  spec given = old network
+  claim result.network == given
+  claim every run in result.runs { shows_design(given, design.lay_all(given), run) }
+  claim every arrival in result.arrivals { is_true_of(given, design.lay_all(given), arrival) }
+  claim result.is_too_low() == any at, pipe in given.pipes {
+    pipe.to.name == given.plant.name and design.lay_all(given)[at].end < given.plant_invert
   }
 
   laid = design.lay_all(network)
