@@ -1,3 +1,7 @@
+import ./model { Model, manhole_labels, pipe_labels }
+import ./report
+import ./shapes { Drawing, Shape, draw_site, texts_of }
+import ./sites { Kind, random_site }
 import ./survey
 
 const mill_lane: Str = embed "../examples/mill-lane.txt"
@@ -69,4 +73,57 @@ test "a damaged survey is refused or drawn, and never crashes the program" (
   bytes[Int(position) % bytes.size] = byte
   network = survey.parse(bytes.utf8_lossy()) catch _ { return }
   expect svg(Schedule(network)).ends_with("</svg>\n")
+}
+
+// The cells that are level with a row's label, from the left.
+fn row_of(drawing: Drawing, label: Str) -> List<Shape> {
+  heading = drawing.shapes.first_where(shape => shape.text == label) else panic("a row is missing")
+  drawing.shapes
+    .filter(shape => shape.style.ends_with("centered") and shape.points[0].y == heading.points[0].y)
+    .sorted_by(shape => shape.points[0].x)
+}
+
+fn check_table(expected: Model, drawing: Drawing) {
+  pipes = drawing.pipes()
+  routes = List.filled_by(pipes.size + 1, at => copy drawing.route[..drawing.first + at + 1])
+  columns = row_of(drawing, "Manhole").map(cell => cell.points[0].x)
+  manhole_cells = routes.map(route => expected.manhole_cells(route))
+  for at, label in manhole_labels {
+    row = row_of(drawing, label)
+    expect texts_of(row) == manhole_cells.map(cells => cells[at])
+    expect row.map(cell => cell.points[0].x) == columns
+  }
+
+  pipe_cells = pipes.map(from => expected.pipe_cells(from))
+  for at, label in pipe_labels {
+    row = row_of(drawing, label)
+    expect texts_of(row) == pipe_cells.map(cells => cells[at])
+
+    // Each stands between its manholes' columns, with room to be read.
+    for column, cell in row {
+      expect columns[column] + 45.0 < cell.points[0].x < columns[column + 1] - 45.0
+    }
+  }
+
+  expect texts_of(drawing.shapes).filter(text => text.contains("the sewer passes"))
+    == routes[..pipes.size].flat_map(route => expected.crossing_notes(route))
+}
+
+test "every pipe is in one table, and every figure there is the model's" (seed: u64) {
+  (expected, page) = draw_site(random_site(seed, each(Kind.tiny, :full_size)))
+  expect page.drawings.flat_map(drawing => drawing.pipes()).sorted()
+    == expected.site.links.map(link => link.from)
+  for drawing in page.drawings { check_table(expected, drawing) }
+}
+
+test "the sheet has every word of the report's verdicts, in red if too low" (seed: u64) {
+  (expected, page) = draw_site(random_site(seed, each(Kind.crowded, :full_size)))
+  printed = report.text(Schedule(survey.parse(expected.site.text())))
+  verdicts = printed.split_text("\n\n").get(1) else panic("the verdicts follow the title")
+  written = page.top.filter(shape => shape.style is "heading good" | "heading bad" | "body ink")
+  expect texts_of(written).join(" ") == verdicts.words().list().join(" ")
+
+  too_low = expected.last_manholes().filter(from => expected.is_too_low(from))
+  expect texts_of(page.top, "heading bad").sorted()
+    == too_low.map(from => expected.headline(from)).sorted()
 }

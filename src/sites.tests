@@ -38,10 +38,11 @@ pub data Site {
 }
 
 // In a tiny sewer a model can try every level, and ties and roundings are common. In a crowded one,
-// pipes often have to thread between crossings.
-pub table Kind | max_links: Int | max_obstacles: Int {
-  tiny         | 5              | 4
-  crowded      | 3              | 12
+// pipes often have to thread between crossings. `across` and `up` scale distances and heights.
+pub table Kind | max_links: Int | max_obstacles: Int | across: Int | up: Int {
+  tiny         | 5              | 4                  | 1           | 1
+  crowded      | 3              | 12                 | 1           | 1
+  full_size    | 24             | 3                  | 1000        | 75
 }
 
 // `datum` is the lowest ground, which may be below zero.
@@ -49,7 +50,7 @@ type Generator { rng: Rng, kind: Kind, datum: Int }
 
 pub fn random_site(seed: u64, kind: Kind) -> Site {
   var generator = Generator { rng: random.new(seed), kind, datum: 0 }
-  generator.datum = generator.between(-50, 160)
+  generator.datum = generator.height(-50, 160)
   generator.site()
 }
 
@@ -57,7 +58,11 @@ fn Generator.between(edit self, least: Int, most: Int) -> Int {
   least + @rng.below(most - least + 1)
 }
 
-fn Generator.ground(edit self) -> Int { @datum + @between(0, 40) }
+fn Generator.height(edit self, least: Int, most: Int) -> Int {
+  @between(least * @kind.up, most * @kind.up)
+}
+
+fn Generator.ground(edit self) -> Int { @datum + @height(0, 40) }
 
 fn Generator.site(edit self) -> Site {
   gauges = [@gauge(2), @gauge(3), @gauge(5)]
@@ -67,20 +72,27 @@ fn Generator.site(edit self) -> Site {
   Site {
     links,
     cover: links[0].cover,
-    clearance: @between(0, 2),
-    step: @between(0, 2),
+    clearance: @height(0, 2),
+    step: @height(0, 2),
     crowns: @between(0, 1) == 0,
     plant_ground: @ground(),
-    invert: @datum + @between(-40, 20),
+    invert: @datum + @height(-40, 20),
   }
 }
 
 fn Generator.gauge(edit self, bore: Int) -> Gauge {
-  Gauge { bore, wall: @between(0, 2), flattest: @between(10, 60), steepest: @between(15, 50) }
+  Gauge {
+    bore: bore * @kind.up,
+    wall: @height(0, 2),
+    flattest: @between(10, 60),
+    steepest: @between(15, 50),
+  }
 }
 
 fn Generator.link(edit self, from: Int, gauges: [Gauge]) -> Link {
-  length = @between(20, 120)
+  // A full-size sewer mostly has long runs, with some pipes too short for their columns.
+  is_usual = @kind is :full_size and @between(0, 5) > 0
+  length = if is_usual { @between(20 * @kind.across, 120 * @kind.across) } else { @height(20, 120) }
   var dips = List<(Int, Int)>(), obstacles = List<Obstacle>()
   for _ in 0..@between(0, 3) {
     at = @between(1, length - 1)
@@ -93,27 +105,27 @@ fn Generator.link(edit self, from: Int, gauges: [Gauge]) -> Link {
 
   Link {
     from,
-    to: @between(0, from - 1),
+    to: if is_usual { from - 1 } else { @between(0, from - 1) },
     ground: @ground(),
     length,
     gauge: gauges[@between(0, gauges.size - 1)],
-    cover: @between(0, 4),
+    cover: @height(0, 4),
     dips,
     obstacles,
   }
 }
 
 fn Generator.obstacle(edit self, name: Str, length: Int) -> Obstacle {
-  size = @between(1, 4)
-  width = if @between(0, 2) == 0 { @between(1, 12) } else { size }
+  size = @height(1, 4)
+  width = if @between(0, 2) == 0 { @height(1, 12) } else { size }
   reach = width.ceil_div(2)
   Obstacle {
     name,
     at: @between(reach, length - reach),
-    top: @datum + @between(-25, 35),
+    top: @datum + @height(-25, 35),
     size,
     width,
-    clearance: @between(0, 2),
+    clearance: @height(0, 2),
     under: @between(0, 2 * @kind.max_obstacles) == 0,
   }
 }
