@@ -1,5 +1,8 @@
+import ./model { Model, edges, ground_at, in_meters, manhole_number, surface }
 import ./panels
 import ./schedule { Schedule }
+import ./shapes { Drawing, Page, Shape, draw_site, texts_of }
+import ./sites { Kind, random_site }
 import ./survey
 
 // Draws a pipe of 50 m under level ground at 10 m, which is at y = 100. At these scales, a
@@ -64,4 +67,193 @@ test "the place that forced the line too low is ringed" {
   expect under_main.contains("class='blame' cx='400.0' cy='320.0'")
   expect under_main.contains(">Forced down here<") and under_main.contains("class='bad-line'")
   expect drawing("ground at 10 level 8").contains("class='blame' cx='300.0' cy='400.0'")
+}
+
+// Says where things belong in a drawing, by what a reader has: the length of the longest panel, the
+// scale that the key states, and the lowest grid line's label.
+type Ruler { origin: Point, datum: Int, across: F64, up: F64 }
+
+fn ruler_for(expected: Model, page: Page, panel: Drawing) -> Ruler {
+  longest = page.drawings.max_by(other => length_of(expected, other)) else panic("there's a run")
+  ground = outlines(longest, "ground")[0]
+  across = (ground[ground.size - 1].x - ground[0].x) / F64(length_of(expected, longest))
+  stated = texts_of(page.top)
+    .filter_map(text => text.strip_prefix("Heights are drawn at ").map(rest => Text(rest)))[0]
+  exaggeration = stated.cut(' ').0.to_float() else panic("the key has a scale")
+  Ruler {
+    origin: Point { x: outlines(panel, "ground")[0][0].x, y: outlines(panel, "grid")[0][0].y },
+    datum: grid_levels(panel)[0],
+    across,
+    up: across * exaggeration,
+  }
+}
+
+fn length_of(expected: Model, panel: Drawing) -> Int { expected.length(panel.route[panel.first..]) }
+
+fn grid_levels(panel: Drawing) -> List<Int> {
+  texts_of(panel.shapes, "small muted").filter_map(label => label.replace(".", "").to_int())
+}
+
+fn Ruler.point(self, distance: Int, level: Int) -> Point {
+  Point { x: @origin.x + F64(distance) * @across, y: @origin.y - F64(level - @datum) * @up }
+}
+
+fn outlines(panel: Drawing, style: Str) -> List<List<Point>> {
+  panel.shapes.filter(shape => shape.style == style).map(shape => shape.points)
+}
+
+data Bounds { left: F64, top: F64, right: F64, bottom: F64 }
+
+fn bounds(points: [Point]) -> Bounds {
+  (xs, ys) = (points.sorted_by(point => point.x), points.sorted_by(point => point.y))
+  last = points.size - 1
+  Bounds { left: xs[0].x, top: ys[0].y, right: xs[last].x, bottom: ys[last].y }
+}
+
+// The middles of a shape's top and bottom.
+fn axis(points: [Point]) -> [Point; 2] {
+  Bounds { left, top, right, bottom } = bounds(points)
+  x = (left + right) / 2.0
+  [Point { x, y: top }, Point { x, y: bottom }]
+}
+
+// Coordinates are written to a tenth of a pixel, and a ruler is made from several of them.
+const tolerance = 0.25
+
+fn are_near(drawn: [Point], wanted: [Point]) -> Bool {
+  drawn.size == wanted.size and every at, point in drawn {
+    (point.x - wanted[at].x).abs() <= tolerance and (point.y - wanted[at].y).abs() <= tolerance
+  }
+}
+
+// Whether a line runs from beside this label down to `target`.
+fn is_labeled(panel: Drawing, label: Str, target: Point) -> Bool {
+  panel.shapes.any(
+    shape => shape.text == label and outlines(panel, "leader").any(leader => {
+      beside = Point { x: shape.points[0].x - 4.0, y: shape.points[0].y - 10.0 }
+      are_near(leader, [beside, target])
+    })
+  )
+}
+
+fn check_pipes(expected: Model, panel: Drawing, ruler: Ruler) {
+  var ground = List<Point>(), cover = List<Point>(), pipes = List<Point>(), near = 0
+  for from in panel.pipes() {
+    line = expected.line(from)
+    for (at, level) in surface(expected.site, line.link) {
+      ground.push(ruler.point(near + at, level))
+      cover.push(ruler.point(near + at, level - line.link.cover))
+    }
+
+    (far, bore) = (near + line.link.length, line.link.gauge.bore)
+    pipes.extend([ruler.point(near, line.start), ruler.point(far, line.end)])
+    pipes.extend([ruler.point(far, line.end + bore), ruler.point(near, line.start + bore)])
+    near = far
+  }
+
+  expect are_near(outlines(panel, "ground").flat_map(points => points), ground)
+  expect are_near(outlines(panel, "cover").flat_map(points => points), cover)
+  expect are_near(outlines(panel, "pipe").flat_map(points => points), pipes)
+}
+
+fn check_manholes(expected: Model, panel: Drawing, ruler: Ruler) {
+  (site, route) = (expected.site, panel.route[panel.first..])
+  symbols = outlines(panel, "manhole")
+  expect symbols.size == route.size
+  for at, manhole in route {
+    distance = expected.length(route[..at + 1])
+    lid = ruler.point(distance, ground_at(site, manhole))
+    floor = if manhole > 0 {
+      expected.line(manhole).start
+    } else {
+      min(expected.line(route[at - 1]).end, site.invert)
+    }
+
+    expect are_near(axis(symbols[at]), [lid, ruler.point(distance, floor)])
+    expect is_labeled(panel, "M{manhole}", lid)
+
+    if manhole == 0 {
+      style = if expected.is_too_low(route[at - 1]) { "bad" } else { "good" }
+      inlet = outlines(panel, "{style}-line")[0][0]
+      expect (inlet.y - ruler.point(distance, site.invert).y).abs() <= tolerance
+      expect texts_of(panel.shapes, "name {style}").has(in_meters(site.invert))
+    }
+
+    // A run that ends at a junction leaves the branches there to the run that carries on.
+    if at == route.size - 1 { continue }
+    for side in site.links.filter(link => link.to == manhole and not panel.route.has(link.from)) {
+      mouth = ruler.point(distance, expected.line(side.from).end)
+      expect outlines(panel, "branch").any(points => are_near(axis(points)[1..], [mouth]))
+      expect is_labeled(panel, "from M{side.from}", lid)
+    }
+  }
+}
+
+fn check_crossings(expected: Model, panel: Drawing, ruler: Ruler) {
+  (symbols, boxes) = (outlines(panel, "crossing"), outlines(panel, "clearance"))
+  var near = 0, count = 0
+  for from in panel.pipes() {
+    link = expected.line(from).link
+    for other in link.obstacles {
+      (at, base) = (near + other.at, other.top - other.size)
+      (top, bottom) = (ruler.point(at, other.top), ruler.point(at, base))
+      expect is_labeled(panel, other.name, top)
+
+      zone = [ruler.point(at, other.top + other.clearance), ruler.point(at, base - other.clearance)]
+      expect boxes.any(points => are_near(axis(points), zone))
+
+      // It's to scale, but at least 8 pixels by 4.
+      x_radius = max(F64(edges(other)[1] - other.at) * ruler.across, 4.0)
+      y_radius = max((bottom.y - top.y) / 2.0, 2.0)
+      corners = [-1.0, 1.0].map(side => {
+        Point { x: top.x + side * x_radius, y: (top.y + bottom.y) / 2.0 + side * y_radius }
+      })
+
+      expect symbols.any(points => are_near(points, corners))
+    }
+
+    near += link.length
+    count += link.obstacles.size
+  }
+
+  expect symbols.size == count and boxes.size == count
+}
+
+test "everything is drawn where its figures put it, at the scale that the sheet states" (
+  seed: u64,
+) {
+  (expected, page) = draw_site(random_site(seed, each(Kind.tiny, :full_size)))
+  for panel in page.drawings {
+    ruler = ruler_for(expected, page, panel)
+    grid = grid_levels(panel).map(level => ruler.point(length_of(expected, panel), level))
+    expect are_near(outlines(panel, "grid").map(points => points[1]), grid)
+    check_pipes(expected, panel, ruler)
+    check_manholes(expected, panel, ruler)
+    check_crossings(expected, panel, ruler)
+  }
+}
+
+test "each constraint that's named is ringed, and nothing else is" (seed: u64) {
+  (expected, page) = draw_site(random_site(seed, each(Kind.tiny, :full_size)))
+  named = Schedule(survey.parse(expected.site.text())).arrivals.filter_map(arrival => arrival.cause)
+  for panel in page.drawings {
+    ruler = ruler_for(expected, page, panel)
+    var wanted = List<Point>(), near = 0
+    for from in panel.pipes() {
+      link = expected.line(from).link
+      for cause in named.filter(other => manhole_number(other.pipe.from.name) == from) {
+        wanted.push(match cause.constraint {
+          :cover(point) => ruler.point(near + point.at, point.level - link.cover)
+          :crossing(main) => ruler.point(near + main.at(), main.top - main.height - main.clearance)
+        })
+      }
+
+      near += link.length
+    }
+
+    centers = outlines(panel, "blame")
+      .map(ring => Point { x: (ring[0].x + ring[1].x) / 2.0, y: (ring[0].y + ring[1].y) / 2.0 })
+    expect are_near(centers, wanted)
+    expect wanted.all(point => is_labeled(panel, "Forced down here", point))
+  }
 }
