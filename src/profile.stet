@@ -43,11 +43,7 @@ pub fn draw(
     label.draw(edit canvas, drawing_top, profile.y(label.flag.level))
   }
 
-  for span in panel.spans {
-    for crossing in span.pipe.crossings { profile.draw_crossing(edit canvas, span, crossing) }
-    profile.draw_pipe(edit canvas, span)
-  }
-
+  for span in panel.spans { profile.draw_pipe(edit canvas, span) }
   for station in panel.stations { profile.draw_manhole(edit canvas, station) }
   for span in panel.spans {
     if blamed.get(span.pipe.from.name) is some(constraint) {
@@ -56,6 +52,7 @@ pub fn draw(
     }
   }
 
+  profile.draw_crossings(edit canvas)
   bottom
 }
 
@@ -134,14 +131,39 @@ fn Profile.draw_pipe(self, edit canvas: Canvas, span: Span) {
   ])
 }
 
-fn Profile.draw_crossing(self, edit canvas: Canvas, span: Span, crossing: Crossing) {
+data Symbol { center: Point, x_radius: F64, y_radius: F64 }
+
+// Symbols are larger than life, and so can overlap. Crossings are painted last, from the largest
+// down, so that none is lost behind a manhole or a larger neighbor.
+fn Profile.draw_crossings(self, edit canvas: Canvas) {
+  var symbols = List<Symbol>()
+  for span in @panel.spans {
+    for crossing in span.pipe.crossings {
+      symbol = @symbol(span, crossing)
+      @draw_clearance(edit canvas, crossing, symbol)
+      symbols.push(symbol)
+    }
+  }
+
+  for symbol in symbols.sorted_by(symbol => -symbol.x_radius * symbol.y_radius) {
+    canvas.ellipse("crossing", symbol.center, symbol.x_radius, symbol.y_radius)
+  }
+}
+
+fn Profile.symbol(self, span: Span, crossing: Crossing) -> Symbol {
   x = @x(span.distance + crossing.at())
-  radius = max(@x(span.distance + crossing.far_edge) - x, 4.0)
-  (top, bottom) = (crossing.top, crossing.bottom())
-  gap = crossing.clearance
-  canvas.rectangle("clearance", x - radius - 4.0, @y(top + gap), x + radius + 4.0, @y(bottom - gap))
-  center = Point { x, y: (@y(top) + @y(bottom)) / 2.0 }
-  canvas.ellipse("crossing", center, radius, max(@layout.height(crossing.height) / 2.0, 2.0))
+  Symbol {
+    center: Point { x, y: (@y(crossing.top) + @y(crossing.bottom())) / 2.0 },
+    x_radius: max(@x(span.distance + crossing.far_edge) - x, 4.0),
+    y_radius: max(@layout.height(crossing.height) / 2.0, 2.0),
+  }
+}
+
+fn Profile.draw_clearance(self, edit canvas: Canvas, crossing: Crossing, symbol: Symbol) {
+  (x, reach) = (symbol.center.x, symbol.x_radius + 4.0)
+  top = @y(crossing.top + crossing.clearance)
+  bottom = @y(crossing.bottom() - crossing.clearance)
+  canvas.rectangle("clearance", x - reach, top, x + reach, bottom)
 }
 
 fn Profile.draw_manhole(self, edit canvas: Canvas, station: Station) {

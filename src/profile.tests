@@ -2,7 +2,7 @@ import ./model { Model, edges, ground_at, in_meters, manhole_number, surface }
 import ./panels
 import ./schedule { Schedule }
 import ./shapes { Drawing, Page, Shape, draw_site, texts_of }
-import ./sites { Kind, random_site }
+import ./sites { Gauge, Kind, Link, Obstacle, Site, random_site }
 import ./survey
 
 // Draws a pipe of 50 m under level ground at 10 m, which is at y = 100. At these scales, a
@@ -256,4 +256,75 @@ test "each constraint that's named is ringed, and nothing else is" (seed: u64) {
     expect are_near(centers, wanted)
     expect wanted.all(point => is_labeled(panel, "Forced down here", point))
   }
+}
+
+fn Bounds.overlaps(self, other: Bounds) -> Bool {
+  @left < other.right and other.left < @right and @top < other.bottom and other.top < @bottom
+}
+
+fn Bounds.area(self) -> F64 { (@right - @left) * (@bottom - @top) }
+
+fn Bounds.grown(self, pixels: F64) -> Bounds {
+  Bounds {
+    left: @left - pixels,
+    top: @top - pixels,
+    right: @right + pixels,
+    bottom: @bottom + pixels,
+  }
+}
+
+test "every panel is on the sheet, and clear of the others" (seed: u64) {
+  (_, page) = draw_site(random_site(seed, each(Kind.all)))
+  parts = page.drawings.map(panel => panel.shapes) + [page.top]
+  areas = parts.map(shapes => bounds(shapes.flat_map(shape => shape.points)))
+  for at, area in areas {
+    expect area.left > 0.0 and area.right < page.size.x
+    expect area.top > 0.0 and area.bottom < page.size.y
+    expect not areas[..at].any(other => other.overlaps(area.grown(12.0)))
+  }
+}
+
+// Nothing is painted over a crossing, except another that's no larger.
+fn check_crossings_show(site: Site) {
+  for panel in draw_site(site).1.drawings {
+    for at, shape in panel.shapes {
+      if shape.style != "crossing" { continue }
+      symbol = bounds(shape.points)
+      for later in panel.shapes[at + 1..] {
+        painted = bounds(later.points)
+        if not painted.overlaps(symbol.grown(2.0)) { continue }
+        expect later.style == "crossing"
+        expect painted.area() <= symbol.grown(tolerance).area()
+      }
+    }
+  }
+}
+
+test "every crossing can be seen" (seed: u64) {
+  check_crossings_show(random_site(seed, each(Kind.all)))
+}
+
+// A run of 680 m, whose second pipe crosses these.
+fn long_run(obstacles: [Obstacle]) -> Site {
+  gauge = Gauge { bore: 200, wall: 0, flattest: 200, steepest: 5 }
+  var links = List.filled_by(8, to => {
+    Link { from: to + 1, to, ground: 10_000, length: 85_000, gauge, cover: 1500, dips: [] }
+  })
+
+  links[6].obstacles = copy obstacles
+  Site {
+    links,
+    cover: 1500,
+    clearance: 300,
+    step: 0,
+    crowns: false,
+    plant_ground: 10_000,
+    invert: 4000,
+  }
+}
+
+test "on a long run, a cable isn't hidden by a manhole or a main that's 2 m away" {
+  cable = Obstacle { name: "Cable", at: 2000, top: 9400, size: 100, width: 100, clearance: 300 }
+  main = Obstacle { name: "Main", at: 4000, top: 9700, size: 700, width: 700, clearance: 300 }
+  check_crossings_show(long_run([cable, main, Obstacle { ..cable, at: 83_000 }]))
 }
