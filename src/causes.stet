@@ -4,8 +4,8 @@ part cause_lemmas
 import ./laying
 import ./network { Crossing, GroundPoint, Levels, Network, Pipe, lists_inlets }
 import ./rules {
-  has_permitted_slope, is_acceptable, is_covered, is_covered_at, is_designed, passes_over,
-  passes_under, scaled_invert,
+  can_lay, has_permitted_slope, is_acceptable, is_covered, is_covered_at, is_designed,
+  is_shallowest, passes_over, passes_under, scaled_invert,
 }
 import ./units { Distance, max_millimeters }
 
@@ -108,10 +108,12 @@ pub spec fn explains(network: Network, laid: [Levels], cause: Cause, last: Int) 
 pub fn trace_back(network: Network, inlets: [List<Int>], laid: [Levels], last: Int) -> Cause {
   proved require is_designed(network, laid) and lists_inlets(network, inlets)
   proved require 0 <= last < laid.size
+  claim terminates
   claim explains(network, laid, result, last)
 
   var at = last, later_falls = 0, later_drops = 0
   loop {
+    decreases at
     invariant 0 <= at <= last and laid[at].end - later_falls - later_drops == laid[last].end
     invariant runs_flat(network, laid, at, last, later_falls, later_drops)
 
@@ -133,8 +135,11 @@ pub fn trace_back(network: Network, inlets: [List<Int>], laid: [Levels], last: I
       }
     }
 
+    prove is_shallowest(network, laid, at)
+    prove levels.start <= max_millimeters
+    prove not can_lay(network, laid, at, levels.start + 1, levels.end + 1)
     inlet = inlets[at].first_where(inlet => ceiling_from(network, laid, inlet, at) == levels.start)
-      else panic("a pipe that nothing holds down would have been laid higher")
+      else impossible("a pipe that nothing holds down would have been laid higher")
     later_falls += levels.fall()
     later_drops += laid[inlet].end - levels.start
     at = inlet
@@ -145,7 +150,10 @@ pub fn trace_back(network: Network, inlets: [List<Int>], laid: [Levels], last: I
 // Returns none if only an inlet does.
 fn what_holds_down(pipe: Pipe, levels: Levels) -> (Constraint, Crossing?)? {
   proved require is_acceptable(pipe, levels.start, levels.end)
-  proved require not is_acceptable(pipe, levels.start, levels.end + 1)
+  proved require every start in levels.end..=levels.start {
+    not is_acceptable(pipe, start, levels.end + 1)
+  }
+
   claim if result is some((constraint, over)) { holds_down(pipe, levels, constraint, over) }
   claim if result is none { is_acceptable(pipe, levels.start + 1, levels.end + 1) }
   claim if result is none {
@@ -167,10 +175,13 @@ fn what_holds_down(pipe: Pipe, levels: Levels) -> (Constraint, Crossing?)? {
     if fall == least_fall { return (constraint, none) }
 
     // The one before it must have been too low for a crossing, and then so are the flatter ones.
+    prove not is_acceptable(pipe, end + fall - 1, end)
+    prove is_low_enough(pipe, levels, end + fall - 1, end)
+    prove has_permitted_slope(pipe, end + fall - 1, end)
     steepened_by = pipe.crossings.first_where(crossing => {
       not is_laid_under(pipe, levels.start, levels.fall(), crossing)
         and not is_laid_over(pipe, end + fall - 1, fall - 1, crossing)
-    }) else panic("a pipe with room to lie flatter would have been laid flatter")
+    }) else impossible("a pipe with room to lie flatter would have been laid flatter")
 
     proof lower_hits_it_too(pipe, end + fall - 1, end, steepened_by)
     return (constraint, steepened_by)
@@ -250,6 +261,9 @@ fn arrival_without(
   var pipe = copy network.pipes[first]
   pipe.crossings.retain(other => other != crossing)
   loop {
+    decreases network.pipes.size - at
+    invariant 0 <= at < network.pipes.size and pipe.next == network.pipes[at].next
+
     ceiling = inlets[at].map(inlet => ceiling_from(network, trial, inlet, at)).min()
     trial[at] = laying.lay(pipe, ceiling else max_millimeters)
     at = pipe.next else return trial[at].end
@@ -260,4 +274,11 @@ fn arrival_without(
 // The highest start that one of its inlets allows an outlet.
 fn ceiling_from(network: Network, laid: [Levels], inlet: Int, outlet: Int) -> Int {
   laid[inlet].end - network.least_drop(network.pipes[inlet], network.pipes[outlet])
+}
+
+// A panic that each caller has to prove it never reaches.
+fn impossible(why: Str) -> never {
+  proved require false
+
+  panic("{why}")
 }

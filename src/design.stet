@@ -6,6 +6,8 @@ import ./units { max_millimeters }
 
 // Returns the levels of each of the network's pipes.
 pub fn lay_all(network: Network) -> List<Levels> {
+  claim terminates
+  claim never panics
   claim keeps_limits(network, result)
   claim every at in 0..result.size { is_shallowest(network, result, at) }
 
@@ -15,6 +17,9 @@ pub fn lay_all(network: Network) -> List<Levels> {
   var laid = List<Levels>()
   for at, pipe in network.pipes {
     invariant laid.size == at and ceilings.size == network.pipes.size
+
+    // The line sinks only so far with each pipe, so nothing overflows.
+    invariant every ceiling in ceilings { ceiling >= -at * (laying.max_descent + max_millimeters) }
 
     // The pipes laid so far keep the limits, and couldn't be shallower.
     invariant every done in 0..at {

@@ -1,11 +1,20 @@
 // Finds the shallowest levels for one pipe.
 import ./network { Crossing, GroundPoint, Levels, Pipe }
 import ./rules { is_above, is_acceptable, is_below, is_clear, is_covered, misses }
-import ./units { Distance }
+import ./units { Distance, max_millimeters }
+
+// These show that the arithmetic can't overflow. No pipe takes a line down by more than the first,
+// so no network's levels are beyond the second.
+pub const max_descent = 6 * max_millimeters
+pub const max_level = 1 << 60
 
 // Lays a pipe that starts no higher than `ceiling`. Its downstream end is as high as it can be,
 // since that's all the next pipe sees, and then so is its upstream end.
 pub fn lay(pipe: Pipe, ceiling: Int) -> Levels {
+  require ceiling >= -max_level
+  claim terminates
+  claim never panics
+  claim result.end >= min(ceiling, 0) - max_descent and result.start <= max_millimeters
   claim result.start <= ceiling and is_acceptable(pipe, result.start, result.end)
   claim result.end < result.start
   claim every start: Int, end: Int {
@@ -20,6 +29,7 @@ pub fn lay(pipe: Pipe, ceiling: Int) -> Levels {
 
   var best = highest_with_fall(pipe, top, least_fall)
   for fall in least_fall + 1..greatest_fall + 1 {
+    invariant best.end >= min(ceiling, 0) - max_descent
     invariant every start: Int, end: Int {
       if start <= top and least_fall <= start - end < fall and is_clear(pipe, start, end) {
         end < best.end or (end == best.end and start <= best.start)
@@ -37,6 +47,10 @@ pub fn lay(pipe: Pipe, ceiling: Int) -> Levels {
 // Lowers a pipe with this fall from `top` until nothing is in its way.
 fn highest_with_fall(pipe: Pipe, top: Int, fall: Distance) -> Levels {
   proved require is_below(pipe, top, top, 0, pipe.from.ground - pipe.cover)
+  proved require -max_level <= top <= max_millimeters
+  claim terminates
+  claim never panics
+  claim result.end >= min(top - max_millimeters, -max_descent)
   claim result.start <= top and result.end == result.start - fall
   claim is_clear(pipe, result.start, result.end)
   claim every start: Int, end: Int {
@@ -50,6 +64,8 @@ fn highest_with_fall(pipe: Pipe, top: Int, fall: Distance) -> Levels {
 
   // Going under one crossing can run the pipe into another, but never into the same one again.
   loop {
+    decreases start + max_level
+    invariant start >= min(top, max_millimeters - max_descent)
     invariant start <= top and is_covered(pipe, start, start - fall)
     invariant every other: Int, end: Int {
       if other <= top and other - end == fall and is_clear(pipe, other, end) { other <= start }

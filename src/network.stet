@@ -63,6 +63,7 @@ pub type Network {
   // A pipe's `next` leaves the manhole where it ends, and it has none only if it ends at the plant.
   claim every pipe in @pipes { is_linked(pipe, @pipes, @plant) }
   claim has_single_outlets(@pipes, @plant)
+  claim @pipes.size <= 1 << 32  // No Map holds more names.
 
 pub spec fn is_linked(pipe: Pipe, pipes: [Pipe], plant: Manhole) -> Bool {
   if pipe.next is some(next) { pipes.get(next)?.from == pipe.to } else { pipe.to == plant }
@@ -108,6 +109,7 @@ pub fn Network.join(
 
   var outlets = Map<Text, Size>()
   for at, pipe in pipes {
+    invariant outlets.size == at
     invariant every done in 0..at { outlets.get(pipes[done].from.name) == done }
     invariant every name, outlet in outlets { outlet < at and pipes[outlet].from.name == name }
 
