@@ -40,6 +40,11 @@ pub data Pipe {
 
 // The ground over the pipe, from manhole to manhole. It's straight between these points.
 pub fn Pipe.ground(self) -> List<GroundPoint> {
+  claim result
+    == [GroundPoint { at: 0, level: @from.ground }]
+      + @surveyed
+      + [GroundPoint { at: @length, level: @to.ground }]
+
   var points: List<GroundPoint> = [GroundPoint { at: 0, level: @from.ground }]
   points.extend(@surveyed)
   points.push(GroundPoint { at: @length, level: @to.ground })

@@ -7,7 +7,7 @@ import ./design { lay_all }
 import ./network { Crossing, GroundPoint, Levels, Network, Pipe }
 import ./rules {
   can_lay, has_permitted_slope, is_under_inlets, is_acceptable, is_above, is_below, is_covered_at,
-  is_shallowest, keeps_limits, misses, scaled_invert,
+  is_shallowest, keeps_limits, misses, passes_under, scaled_invert,
 }
 
 pub proof fn no_pipe_runs_uphill(network: Network) {
@@ -61,12 +61,21 @@ proof fn line_stays_below(
   claim (top - fall * at) * (b - a) <= a_level * (b - at) + b_level * (at - a)
 }
 
-// The rules only look at one edge of a crossing. This covers its whole width.
+// The rules only look at one edge of a crossing. This covers its whole width, all on one side.
 pub proof fn strikes_nothing(pipe: Pipe, levels: Levels, crossing: Crossing, at: Int) {
   require is_acceptable(pipe, levels.start, levels.end)
   require pipe.crossings.has(crossing) and crossing.near_edge <= at <= crossing.far_edge
-  claim is_below(pipe, levels.start, levels.end, at, crossing.bottom() - crossing.clearance)
-    or is_above(pipe, levels.start, levels.end, at, crossing.top + crossing.clearance)
+
+  spec highest = crossing.top - crossing.height - crossing.clearance
+  claim if passes_under(pipe, levels.start, levels.end, crossing) {
+    is_below(pipe, levels.start, levels.end, at, highest)
+  } else {
+    not crossing.must_pass_under
+      and is_above(pipe, levels.start, levels.end, at, crossing.top + crossing.clearance)
+  }
+
+  // The pipe falls, so it's highest at the near edge and lowest at the far one.
+  prove levels.end < levels.start and misses(pipe, levels.start, levels.end, crossing)
 }
 
 // So if the design arrives too low for the plant, all other levels within the limits do too.
