@@ -75,7 +75,7 @@ fn Sheet.draw_key(edit self) {
     x += 50.0 + Font.small.width(entry.label)
   }
 
-  scale = @layout.exaggeration.to_fixed(6).without_trailing_zeros()
+  scale = @layout.exaggeration.to_fixed(12).without_trailing_zeros()
   @canvas.text(
     :small,
     x,

@@ -56,3 +56,4 @@ plant B ground 10000 invert 10000
 pipe A B length 0.001 size 10000000
 END
 expect_text 'at -40000.001'
+grep -qF 'Heights are drawn at 0.000000005 times' sheet.svg
