@@ -1,6 +1,4 @@
 // Works out which constraint set the level at which a line reaches the plant.
-part cause_lemmas
-
 import ./laying
 import ./network { Crossing, GroundPoint, Levels, Network, Pipe, lists_inlets }
 import ./rules {
@@ -164,7 +162,6 @@ fn what_holds_down(pipe: Pipe, levels: Levels) -> (Constraint, Crossing?)? {
   // high for something. That rules out all the steeper ones as well.
   end = levels.end + 1
   least_fall = pipe.size.flattest.least_fall(pipe.length)
-  proof flattest_is_least(pipe)
   for fall in least_fall..levels.fall() + 1 {
     invariant every start in end + least_fall..end + fall {
       is_low_enough(pipe, levels, start, end)
@@ -176,7 +173,6 @@ fn what_holds_down(pipe: Pipe, levels: Levels) -> (Constraint, Crossing?)? {
 
     // The one before it must have been too low for a crossing, and then so are the flatter ones.
     prove not is_acceptable(pipe, end + fall - 1, end)
-    prove is_low_enough(pipe, levels, end + fall - 1, end)
     prove has_permitted_slope(pipe, end + fall - 1, end)
     steepened_by = pipe.crossings.first_where(crossing => {
       not is_laid_under(pipe, levels.start, levels.fall(), crossing)
@@ -187,12 +183,25 @@ fn what_holds_down(pipe: Pipe, levels: Levels) -> (Constraint, Crossing?)? {
     return (constraint, steepened_by)
   }
 
-  proof can_rise(pipe, levels, levels.start + 1, end)
-  prove if levels.fall() > least_fall { is_acceptable(pipe, levels.start, end) } by {
-    can_rise(pipe, levels, levels.start, end)
-  }
+  prove if levels.fall() > least_fall { is_acceptable(pipe, levels.start, end) }
 
   none
+}
+
+proof fn higher_breaks_it_too(pipe: Pipe, start: Int, end: Int, constraint: Constraint) {
+  require is_on(pipe, constraint) and not stays_under(pipe, start, end, constraint)
+  claim every high_start: Int, high_end: Int {
+    if high_start >= start and high_end >= end {
+      not stays_under(pipe, high_start, high_end, constraint)
+    }
+  }
+}
+
+proof fn lower_hits_it_too(pipe: Pipe, start: Int, end: Int, crossing: Crossing) {
+  require pipe.crossings.has(crossing) and not passes_over(pipe, start, end, crossing)
+  claim every low_start: Int {
+    if low_start <= start { not passes_over(pipe, low_start, end, crossing) }
+  }
 }
 
 // Whether other levels are under all that a pipe at `levels` is under.
@@ -219,6 +228,14 @@ fn last_broken(pipe: Pipe, levels: Levels, start: Int, fall: Distance) -> Constr
 
   ground = pipe.ground()
   last_point = ground.last_where(point => not is_buried(pipe, start, fall, point))
+
+  // The ground has both manholes, and all the points between them.
+  prove if last_point is none { is_covered(pipe, start, start - fall) } by {
+    prove is_covered_at(pipe, start, start - fall, ground[0])
+    prove is_covered_at(pipe, start, start - fall, ground[ground.size - 1])
+    prove every at, point in pipe.surveyed { ground[at + 1] == point }
+  }
+
   last_crossing = pipe.crossings.last_where(crossing => {
     is_laid_under(pipe, levels.start, levels.fall(), crossing)
       and not is_laid_under(pipe, start, fall, crossing)

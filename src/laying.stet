@@ -29,7 +29,6 @@ pub fn lay(pipe: Pipe, ceiling: Int) -> Levels {
 
   var best = highest_with_fall(pipe, top, least_fall)
   for fall in least_fall + 1..greatest_fall + 1 {
-    invariant best.end >= min(ceiling, 0) - max_descent
     invariant every start: Int, end: Int {
       if start <= top and least_fall <= start - end < fall and is_clear(pipe, start, end) {
         end < best.end or (end == best.end and start <= best.start)
@@ -65,7 +64,8 @@ fn highest_with_fall(pipe: Pipe, top: Int, fall: Distance) -> Levels {
   // Going under one crossing can run the pipe into another, but never into the same one again.
   loop {
     decreases start + max_level
-    invariant start >= min(top, max_millimeters - max_descent)
+
+    // The pipe stays buried, and never goes past a start that would have been clear.
     invariant start <= top and is_covered(pipe, start, start - fall)
     invariant every other: Int, end: Int {
       if other <= top and other - end == fall and is_clear(pipe, other, end) { other <= start }

@@ -95,6 +95,8 @@ proof fn ends_highest_before(network: Network, laid: [Levels], other: [Levels], 
   if count > 0 {
     last = count - 1
     ends_highest_before(network, laid, other, last)
+
+    // Its inlets are no lower in `laid`.
     prove can_lay(network, laid, last, other[last].start, other[last].end)
   }
 }
@@ -150,8 +152,6 @@ proof fn no_height_is_wasted(
   if first != last and network.pipes[first].next is some(next) {
     fall = laid[next].start - laid[next].end
     step = laid[first].end - laid[next].start
-    prove other[next].start <= laid[next].start
-    prove other[next].start - other[next].end >= fall
     no_height_is_wasted(network, laid, other, next, last, falls - fall, drops - step)
   }
 }

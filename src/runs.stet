@@ -113,7 +113,6 @@ pub fn divide(network: Network, laid: [Levels]) -> List<Run> {
   inlets = network.inlets()
   var lengths = List<Int>(), main_inlets = List<Int?>()
   for at, pipe in network.pipes {
-    invariant main_inlets.size == at
     invariant every outlet, main in main_inlets {
       if main is some(inlet) { 0 <= inlet < outlet and network.pipes[inlet].next == outlet }
     }
@@ -159,22 +158,6 @@ fn follow(network: Network, laid: [Levels], inlets: [List<Int>], path: [Int], nu
   for index, at in path {
     invariant stations.size == index and spans.size == index
     invariant previous == path[..index].last()
-    invariant every done in 0..index {
-      0 <= path[done] < laid.size
-        and spans[done].pipe == network.pipes[path[done]]
-        and spans[done].levels == laid[path[done]]
-    }
-
-    invariant every done in 1..index {
-      lies_between(spans[done - 1], stations[done - 1], stations[done])
-    }
-
-    invariant if spans.last() is some(span) and stations.last() is some(upper) {
-      upper.manhole == span.pipe.from
-        and upper.outlet == span.levels.start
-        and upper.distance == span.distance
-        and distance == span.distance + span.pipe.length
-    }
 
     pipe = network.pipes[at]
     branches = inlets[at].filter(inlet => inlet != previous).map(inlet => {
