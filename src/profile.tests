@@ -233,6 +233,22 @@ test "everything is drawn where its figures put it, at the scale that the sheet 
   }
 }
 
+test "a drawing starts above its table's first column, and a line leads to each column" (
+  seed: u64,
+) {
+  for panel in draw_site(random_site(seed, :full_size)).1.drawings {
+    names = panel.shapes.filter(shape => shape.style == "name ink centered")
+    base = outlines(panel, "grid")[0][0].y
+    expect (outlines(panel, "ground")[0][0].x - names[0].points[0].x).abs() <= tolerance
+    expect (outlines(panel, "rule")[0][0].x + 160.0 - names[0].points[0].x).abs() <= tolerance
+    for at, symbol in outlines(panel, "manhole") {
+      foot = Point { x: axis(symbol)[0].x, y: base }
+      column = Point { x: names[at].points[0].x, y: outlines(panel, "rule")[0][0].y }
+      expect outlines(panel, "leader").any(leader => are_near(leader, [foot, column]))
+    }
+  }
+}
+
 test "each constraint that's named is ringed, and nothing else is" (seed: u64) {
   (expected, page) = draw_site(random_site(seed, each(Kind.tiny, :full_size)))
   named = Schedule(survey.parse(expected.site.text())).arrivals.filter_map(arrival => arrival.cause)
