@@ -7,6 +7,10 @@
   drop and a deeper trench at its upstream manhole. Another manhole just before the main avoids that.
 - **What does a trench depth reach to?** Here it's the invert (the inside bottom of the pipe), so
   that it's the difference of two printed levels. The wall and any bedding are extra.
+- **Should a third constraint ever be named?** When a pipe is squeezed over one crossing and under
+  something else, those two are named. Rarely, the slot between them, less than a millimeter high,
+  holds some higher whole-millimeter levels that only a third constraint rules out. That's treated as
+  a tie, and the third isn't named.
 
 ## Rules that must always hold
 1. No pipe runs uphill. Each one falls, within the slopes that I permit.
@@ -17,6 +21,7 @@
    other set of levels would have reached the plant.
 6. The printed levels, falls, drops and depths agree exactly, to the millimeter.
 7. If the line arrives too low, the sheet says so, and names the constraint that forced it down.
+8. Every crossing can be seen on the sheet. Only another crossing that's no larger may overlap it.
 
 ## Other rules
 - A pipe goes over or under a crossing, whichever lets it end higher. There's no limit on depth.
@@ -24,7 +29,7 @@
   or a dip, or above ground that's steeper than the pipe may be. The plant takes any spare height.
 - Lengths are on plan. Cover, clearance and a pipe's height are measured vertically.
 - A manhole is a point. A crossing has to fit between its pipe's two manholes, and is only checked
-  against that pipe.
+  against that pipe. An odd width is taken as a millimeter more, so that its edges are whole.
 - Cover and clearance have no defaults. A survey that needs one and doesn't give it is refused.
 - A number finer than a millimeter, or beyond 10 km, is refused. So is a pipe with no fall in whole
   millimeters between its permitted slopes, and a slope outside 1:1 to 1:1000000.
@@ -34,5 +39,7 @@
   distances are along the run.
 - At a junction, the branch that has come furthest carries on as the run. Runs are listed longest
   first, and one of more than ten pipes is drawn in parts. The whole sheet has one pair of scales.
+- Manholes and small crossings are drawn larger than life, so a crossing near a manhole is drawn in
+  front of it. Crossings of one size that are close together may overlap, but each has its own label.
 - A printed slope is rounded to a tenth, a gap is rounded down, and a deepest trench is rounded up.
 - The sheet is still saved when the line is too low, and is never saved over the survey.

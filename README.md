@@ -47,22 +47,46 @@ is measured from its upstream manhole. Other lines can come in any order.
 | `crossing NAME at M top M size MM [width MM] [clearance M] [under]` | A cable or a main. `top` is a level and not a depth. `size` is its outside height, and its width too unless that's given. With `under`, the sewer may not pass over it. |
 
 ## What's proved
-For every network, the levels that are worked out keep these rules:
+The proofs start from the manholes, pipes and limits as they were read, and stop at the single
+figures. They don't cover how those are put on the page.
+
+Every network gets levels, with no crash or endless loop, and they keep these rules:
 - Every pipe falls, within its permitted slopes.
+- Each pipe drains into the one that leaves the manhole where it ends, or into the plant.
 - No manhole's outlet is higher than any of its inlets, and the step and crowns are respected.
 - Every pipe has its cover all along its length, and its clearance across the whole width of each
-  crossing.
+  crossing. It goes under each one that's marked `under`.
 - No other whole-millimeter levels within the limits end any pipe higher. So if these are too low
   for the plant, all others are too. Given its end, no pipe could start higher.
-- A pipe that ends at the plant is counted as too low exactly when it's below the inlet.
-- Writing millimeters as meters loses nothing.
+
+Whenever the verdicts are worked out:
+- Each pipe that ends at the plant has one, and no other pipe has any. It's counted as too low
+  exactly when it's below the inlet.
+- The constraint that's named is on a pipe of that line. From there to the plant, the line takes the
+  flattest slopes and the least drops, and their totals are right.
+- If it's named by itself, no levels that stay under it, and keep to the slopes and drops, arrive
+  higher. That's so even with all other crossings and ground out of the way.
+- If a crossing that the pipe has to pass over is named too, the two together keep that pipe from
+  ending one millimeter higher. That doesn't cover higher ends (see the open questions in NOTES.md).
+
+Whenever the tables' figures are worked out:
+- The levels are those of the design.
+- Read back from their text, the levels, falls, drops and depths agree exactly, and so do the
+  distances and lengths.
+- The numbers for a slope, a deepest trench and a gap are rightly rounded. A gap is on the side that's
+  stated, and is at least the clearance.
 
 ## What's only tested
-- Reading the survey into a network, including which pipe drains into which.
-- That the printed levels, falls, drops and depths are those of the design, and agree exactly. The
-  report is compared with a model that tries every level, on generated sewers.
-- Which constraint is named. On generated sewers, it has to force the line just as low by itself.
-  The case of a pipe that goes over one crossing and then under another has only examples.
-- The drawing, and that the program finishes, on surveys of up to 10,000 pipes.
+- Reading the survey, and putting its pipes in order. The order is also checked on every run.
+- The report: that each pipe is in one run, and that each figure and sentence is right and in its
+  place. That includes the level "without that crossing", and that no later pipe has a constraint
+  that binds. It's compared with a model that tries every level, on tiny generated sewers. Which of
+  a pipe's constraints is named when they tie has only examples.
+- The sheet, which is read back and measured on generated sewers, both tiny and full-size: its tables
+  and verdicts, that things are drawn and ringed where they belong, and that nothing is painted over
+  a crossing except another that's no larger. No test renders it, so colors and the real widths of
+  text aren't checked.
+- The exit codes, and that the rest of the program finishes without a crash, on surveys of up to
+  10,000 pipes.
 
 It doesn't check that the pipes are large enough for the flow.
