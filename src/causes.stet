@@ -3,7 +3,7 @@ import ./laying
 import ./network { Crossing, GroundPoint, Levels, Network, Pipe, lists_inlets }
 import ./rules {
   can_lay, has_permitted_slope, is_acceptable, is_covered, is_covered_at, is_designed,
-  is_shallowest, passes_over, passes_under, scaled_invert,
+  is_shallowest, passes_over, passes_under,
 }
 import ./units { Distance, max_millimeters }
 

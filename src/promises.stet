@@ -1,14 +1,14 @@
 // The harms that must never happen, proved of the finished design. Nothing calls these lemmas.
 import ./causes { Cause, explains, runs_flat, stays_under }
-import ./figures { SpanFigure, StationFigure }
-import ./runs { Span, Station, lies_between }
-import ./units { read_thousandths }
 import ./design { lay_all }
+import ./figures { SpanFigure, StationFigure }
 import ./network { Crossing, GroundPoint, Levels, Network, Pipe }
 import ./rules {
-  can_lay, has_permitted_slope, is_under_inlets, is_acceptable, is_above, is_below, is_covered_at,
-  is_shallowest, keeps_limits, misses, passes_under, scaled_invert,
+  can_lay, has_permitted_slope, is_above, is_acceptable, is_below, is_covered_at, is_shallowest,
+  is_under_inlets, keeps_limits, misses, passes_under, scaled_invert,
 }
+import ./runs { Span, Station, lies_between }
+import ./units { read_thousandths }
 
 pub proof fn no_pipe_runs_uphill(network: Network) {
   claim lay_all(network).size == network.pipes.size

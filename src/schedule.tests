@@ -1,7 +1,7 @@
 // Checks the reasons that are given for a line that's too low, on generated sewers.
 import ./model { Line, Model, falls, in_meters, least_drop, surface }
-import ./report
 import ./network { Crossing, Manhole }
+import ./report
 import ./sites { Gauge, Kind, Link, Obstacle, Site, random_site }
 import ./survey
 
