@@ -82,6 +82,13 @@ test "the sheet never replaces the survey" with scenarios {
   })
 }
 
+test "the sheet doesn't replace a survey that came through standard input" with scenarios {
+  with_tool(() => {
+    expect run_command("- --svg good", input: one_pipe).exit_code == 2
+    expect scenarios.read_file("good") == one_pipe
+  })
+}
+
 test "a sheet that can't be saved exits with 3" with scenarios {
   with_tool(() => {
     expect run_command("good --svg nowhere/out.svg").exit_code == 3
