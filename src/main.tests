@@ -1,5 +1,6 @@
 // These tests run the real main on a simulated machine.
 import server/scenarios { CommandResult, run_command }
+import ./sites { random_site }
 
 const one_pipe = """
   cover 1
@@ -86,6 +87,33 @@ test "the sheet doesn't replace a survey that came through standard input" with 
   with_tool(() => {
     expect run_command("- --svg good", input: one_pipe).exit_code == 2
     expect scenarios.read_file("good") == one_pipe
+  })
+}
+
+// The survey may have been put together from several files, or changed on its way in.
+test "no part of a survey is saved over, however the survey is given" (seed: u64) with scenarios {
+  whole = random_site(seed, :tiny).text()
+  lines = whole.lines().filter(line => not line.is_blank())
+  part = lines[Int(seed % u64(lines.size))..].join("\n")
+  with_tool(() => {
+    for kept in [whole, part, "# Notes\n{whole}"] {
+      scenarios.write_file("kept", kept)
+      for source in ["kept", "good", "-"] {
+        expect run_command("{source} --svg kept", input: whole).exit_code == 2
+        expect scenarios.read_file("kept") == kept
+      }
+    }
+  })
+}
+
+test "the sheet replaces an earlier one, an edited one or an empty file" with scenarios {
+  with_tool(() => {
+    earlier = run_command("low --svg -").stdout
+    for had in [earlier, "\u{feff}\n<?xml version='1.0'?>\n{earlier}", ""] {
+      scenarios.write_file("out.svg", had)
+      expect run_command("good --svg out.svg").exit_code == 0
+      expect scenarios.read_file("out.svg") == run_command("good --svg -").stdout
+    }
   })
 }
 
