@@ -42,4 +42,5 @@
 - Manholes and small crossings are drawn larger than life, so a crossing near a manhole is drawn in
   front of it. Crossings of one size that are close together may overlap, but each has its own label.
 - A printed slope is rounded to a tenth, a gap is rounded down, and a deepest trench is rounded up.
-- The sheet is still saved when the line is too low, and is never saved over the survey.
+- The sheet is still saved when the line is too low. It's never saved over a survey, as it only
+  replaces a file that's empty or starts with a tag, as SVG does.

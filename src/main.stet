@@ -23,17 +23,26 @@ fn read_schedule(path: Path?) -> Schedule {
   Schedule(survey.parse(text) catch mistake { fail Failure.bad_input("{mistake}") })
 }
 
+// A survey that comes through a pipe could be from any file, so this goes by what the file holds.
+// SVG starts with a tag, which no line of a survey does.
+fn is_replaceable(path: Path) -> Bool {
+  {
+    if io.stat(path)?.kind != :file { return true }
+    held = io.read(path)
+    content = (held.strip_prefix("\u{feff}") else held).trim()
+    content.is_empty() or content.starts_with("<")
+  } catch e {
+    fail Failure.lost_output("{e}")
+  }
+}
+
 fn run(options: Options) -> u8 {
-  survey_path = options.survey.path()
   sheet_path = options.svg?.path()
-  if survey_path is some(input) and sheet_path is some(output) {
-    is_input = io.is_same_file(input, output) catch e { fail Failure.bad_input("{e}") }
-    if is_input {
-      fail Failure.bad_input("the sheet would overwrite the survey")
-    }
+  if sheet_path is some(path) and not is_replaceable(path) {
+    fail Failure.bad_input("the sheet would overwrite a file that isn't SVG")
   }
 
-  schedule = read_schedule(survey_path)
+  schedule = read_schedule(options.survey.path())
   if options.svg is not none { write(sheet_path, sheet.svg(schedule)) }
   if options.svg is none or sheet_path is not none { write(none, report.text(schedule)) }
   if schedule.is_too_low() { 1 } else { 0 }

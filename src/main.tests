@@ -77,7 +77,7 @@ test "the sheet is saved or printed, even if the line is too low" with scenarios
 
 test "the sheet never replaces the survey" with scenarios {
   with_tool(() => {
-    stderr = "long-section: the sheet would overwrite the survey\n"
+    stderr = "long-section: the sheet would overwrite a file that isn't SVG\n"
     expect run_command("good --svg ./good") == CommandResult { exit_code: 2, stderr }
     expect scenarios.read_file("good") == one_pipe
   })
