@@ -54,3 +54,18 @@ test "a crossing is named, with what moving it would gain" {
   expect sentences[4]
     == "Without that crossing, it would arrive at 7.800, 0.300 above the inlet at 7.500."
 }
+
+// The line would pass over this cable with 0.9 m to spare, but anything that takes it down by a
+// meter runs it into the cable, which then costs it another 50 mm.
+const cable = "crossing Cable at 45 top 7.45 size 50"
+
+test "a main that forces the line too low is named, though it then has to go under a cable" {
+  expect verdict_for("7.5", cable)[0].starts_with("DRAINS")
+  sentences = verdict_for("7.5", "crossing Culvert at 20 top 8.6 size 900\n{cable}")
+  expect sentences.any(sentence => sentence.contains("Culvert"))
+}
+
+test "a ditch that forces the line too low is named, though it then has to go under a cable" {
+  sentences = verdict_for("7.5", "ground at 20 level 8.4\n{cable}")
+  expect sentences.any(sentence => sentence.contains("where the ground is 8.400"))
+}
