@@ -101,14 +101,19 @@ fn true_reasons(
   found
 }
 
+fn printed_reasons(expected: Model, last: Int) -> List<Text> {
+  printed = report.text(Schedule(survey.parse(expected.site.text())))
+  lines = printed.lines().map(line => Text(line))
+  headline = lines.find(expected.headline(last)) else panic("a headline is missing")
+  below = lines[headline + 1..]
+  count = below.find_where(line => not line.starts_with("  ")) else panic("the runs follow")
+  below[..count].map(line => Text(line.trim()))
+}
+
 fn check_reasons(site: Site) {
   expected = Model(site)
-  lines = report.text(Schedule(survey.parse(site.text()))).lines().map(line => Text(line))
   for last in expected.last_manholes() {
-    headline = lines.find(expected.headline(last)) else panic("a headline is missing")
-    below = lines[headline + 1..]
-    count = below.find_where(line => not line.starts_with("  ")) else panic("the runs follow")
-    reasons = below[..count].map(line => Text(line.trim()))
+    reasons = printed_reasons(expected, last)
     if expected.is_too_low(last) {
       expect true_reasons(expected, last, last, 0, 0).has(reasons)
     } else {
@@ -119,6 +124,41 @@ fn check_reasons(site: Site) {
 
 test "the reasons that are printed are true of the model, to the millimeter" (seed: u64) {
   check_reasons(random_site(seed, each(Kind.tiny, :crowded)))
+}
+
+fn with_only(site: Site, is_kept: fn(Obstacle) -> Bool) -> Model {
+  var eased = copy site
+  for edit link in eased.links { link.obstacles.retain(is_kept) }
+  Model(eased)
+}
+
+// Moves the inlet to where the first line is too low, and mostly because of what it crosses.
+fn with_inlet_missed(site: Site, seed: u64) -> Site {
+  lowest = Model(site).line(1).end
+  highest = with_only(site, _ => false).line(1).end
+  Site { ..site, invert: lowest + 1 + Int(seed % u64(highest - lowest + 1)) }
+}
+
+fn mentions(reasons: [Text], other: Obstacle) -> Bool {
+  reasons.any(reason => reason.words().any(word => word.trim_chars(punctuation) == other.name))
+}
+
+const punctuation = ascii_set(",.")
+
+// The engineer isn't sent after the wrong thing. A crossing is wholly to blame if the line is too
+// low with no other, and drains with all the others. The ground is if it's too low with none.
+test "whatever is wholly to blame for a line that's too low is named" (seed: u64) {
+  site = with_inlet_missed(random_site(seed, each(Kind.tiny, :crowded)), seed)
+  reasons = printed_reasons(Model(site), 1)
+  if with_only(site, _ => false).is_too_low(1) {
+    expect reasons.any(reason => reason.contains("down by the cover"))
+  }
+
+  for suspect in site.links.flat_map(link => link.obstacles) {
+    expect mentions(reasons, suspect)
+      or not with_only(site, other => other == suspect).is_too_low(1)
+      or with_only(site, other => other != suspect).is_too_low(1)
+  }
 }
 
 // Lays the network again with only the named constraint, and all other ground far above it.
