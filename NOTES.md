@@ -34,9 +34,12 @@
 - A number finer than a millimeter, or beyond 10 km, is refused. So is a pipe with no fall in whole
   millimeters between its permitted slopes, and a slope outside 1:1 to 1:1000000.
 - Several pipes may end at the plant. Each gets its own verdict.
-- One constraint is named for each line that's too low, even if several tie. Along a line it's the
-  last one that binds. The place is given along its pipe, as in the survey, while a table's
-  distances are along the run.
+- For a line that's too low, the sheet first names the constraint that sets its level. That's the
+  last one that binds, and only one if several tie. The place is given along its pipe, as in the
+  survey, while a table's distances are along the run.
+- If that involves a crossing, the sheet also names and rings whatever else first made the line too
+  low. That's the cover, if it's too low with no crossings. Otherwise it's the crossing that takes it
+  below the inlet when they're put back one by one, working downstream.
 - At a junction, the branch that has come furthest carries on as the run. Runs are listed longest
   first, and one of more than ten pipes is drawn in parts. The whole sheet has one pair of scales.
 - Manholes and small crossings are drawn larger than life, so a crossing near a manhole is drawn in

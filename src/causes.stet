@@ -267,7 +267,7 @@ fn is_laid_under(pipe: Pipe, start: Int, fall: Distance, crossing: Crossing) -> 
 }
 
 // Lays the line again from pipe `first` to the plant, without one of that pipe's crossings.
-fn arrival_without(
+pub fn arrival_without(
   network: Network,
   inlets: [List<Int>],
   laid: [Levels],

@@ -1,11 +1,11 @@
 // Draws a panel from the side.
 import ./canvas { Canvas, Point }
-import ./causes { Constraint }
 import ./flags { Flag }
 import ./layout { Layout, margin }
 import ./network { Crossing }
 import ./panels { Panel }
 import ./runs { Span, Station }
+import ./schedule { Blamed }
 import ./units { meters }
 
 // Manholes are symbols. To scale, they would be a few pixels wide.
@@ -23,13 +23,7 @@ fn Profile.point(self, distance: Int, level: Int) -> Point {
 }
 
 // Draws the panel below `top`, and returns where it ends.
-pub fn draw(
-  edit canvas: Canvas,
-  layout: Layout,
-  panel: Panel,
-  blamed: Map<Text, Constraint>,
-  top: F64,
-) -> F64 {
+pub fn draw(edit canvas: Canvas, layout: Layout, panel: Panel, blamed: Blamed, top: F64) -> F64 {
   labels = flags.stack(flags_of(layout, panel, blamed))
   drawing_top = top + flags.height(labels)
   step = layout.grid_step()
@@ -46,8 +40,7 @@ pub fn draw(
   for span in panel.spans { profile.draw_pipe(edit canvas, span) }
   for station in panel.stations { profile.draw_manhole(edit canvas, station) }
   for span in panel.spans {
-    if blamed.get(span.pipe.from.name) is some(constraint) {
-      (at, level) = contact(span, constraint)
+    for (at, level) in contacts(span, blamed) {
       canvas.ellipse("blame", profile.point(span.distance + at, level), 13.0, 13.0)
     }
   }
@@ -56,15 +49,18 @@ pub fn draw(
   bottom
 }
 
-// Where along a pipe, and at what level, a constraint presses on it.
-fn contact(span: Span, constraint: Constraint) -> (Int, Int) {
-  match constraint {
+// Where along a pipe, and at what level, each constraint that's blamed bears on it.
+fn contacts(span: Span, blamed: Blamed) -> List<(Int, Int)> {
+  constraints = blamed.get(span.pipe.from.name) else return []
+  constraints.map(constraint => match constraint {
     :cover(point) => (point.at, point.level - span.pipe.cover)
-    :crossing(crossing) => (crossing.at(), crossing.bottom() - crossing.clearance)
-  }
+    :crossing(crossing) if span.passing(crossing).is_under =>
+      (crossing.at(), crossing.bottom() - crossing.clearance)
+    :crossing(crossing) => (crossing.at(), crossing.top + crossing.clearance)
+  })
 }
 
-fn flags_of(layout: Layout, panel: Panel, blamed: Map<Text, Constraint>) -> List<Flag> {
+fn flags_of(layout: Layout, panel: Panel, blamed: Blamed) -> List<Flag> {
   var found = List<Flag>()
   for station in panel.stations {
     x = layout.x(panel, station.distance)
@@ -82,8 +78,7 @@ fn flags_of(layout: Layout, panel: Panel, blamed: Map<Text, Constraint>) -> List
       found.push(Flag { x, level: crossing.top, text: crossing.name, style: "service" })
     }
 
-    if blamed.get(span.pipe.from.name) is some(constraint) {
-      (at, level) = contact(span, constraint)
+    for (at, level) in contacts(span, blamed) {
       x = layout.x(panel, span.distance + at)
       found.push(Flag { x, level, text: "Forced down here", font: :name, style: "bad" })
     }

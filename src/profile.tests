@@ -1,3 +1,4 @@
+import ./causes { Constraint }
 import ./model { Model, edges, ground_at, in_meters, manhole_number, surface }
 import ./panels
 import ./schedule { Schedule }
@@ -250,16 +251,27 @@ test "a drawing starts above its table's first column, and a line leads to each 
 }
 
 test "each constraint that's named is ringed, and nothing else is" (seed: u64) {
-  (expected, page) = draw_site(random_site(seed, each(Kind.tiny, :full_size)))
-  named = Schedule(survey.parse(expected.site.text())).arrivals.filter_map(arrival => arrival.cause)
+  (expected, page) = draw_site(random_site(seed, each(Kind.all)))
+  var named = List<(Text, Constraint)>()
+  for arrival in Schedule(survey.parse(expected.site.text())).arrivals {
+    if arrival.cause is some(cause) { named.push((cause.pipe.from.name, cause.constraint)) }
+    if arrival.culprit is some(first) {
+      named.push_unique((first.pipe.from.name, first.constraint))
+    }
+  }
+
   for panel in page.drawings {
     ruler = ruler_for(expected, page, panel)
     var wanted = List<Point>(), near = 0
     for from in panel.pipes() {
       link = expected.line(from).link
-      for cause in named.filter(other => manhole_number(other.pipe.from.name) == from) {
-        wanted.push(match cause.constraint {
+      for (_, constraint) in named.filter(other => manhole_number(other.0) == from) {
+        wanted.push(match constraint {
           :cover(point) => ruler.point(near + point.at, point.level - link.cover)
+          :crossing(main)
+            if link.obstacles.any(other => {
+              other.name == main.name and expected.line(from).is_over(other, 0)
+            }) => ruler.point(near + main.at(), main.top + main.clearance)
           :crossing(main) => ruler.point(near + main.at(), main.top - main.height - main.clearance)
         })
       }

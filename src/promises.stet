@@ -109,8 +109,9 @@ spec fn drains(network: Network, laid: [Levels]) -> Bool {
   }
 }
 
-// The engineer isn't sent after the wrong thing. While a constraint that's named by itself stays,
-// moving all the other crossings and raising all the other ground would gain nothing.
+// While the line stays under a constraint that's named by itself, moving all the other crossings
+// and raising all the other ground would gain nothing. This doesn't say why the line can't pass
+// over a crossing instead, which is for culprits.stet to find.
 pub proof fn the_named_constraint_forces_the_line_down(
   network: Network,
   laid: [Levels],

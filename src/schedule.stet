@@ -23,7 +23,19 @@ pub fn Schedule.new(take network: Network) -> Schedule {
 pub fn Schedule.is_too_low(self) -> Bool { @arrivals.any(arrival => arrival.is_too_low()) }
 
 // The constraints that forced a line too low, by the upstream manhole of the pipe that each is on.
-pub fn Schedule.blamed(self) -> Map<Text, Constraint> {
-  found = @arrivals.filter_map(arrival => arrival.cause)
-  Map.of(found, cause => (cause.pipe.from.name, cause.constraint))
+pub type Blamed = Map<Text, List<Constraint>>
+
+pub fn Schedule.blamed(self) -> Blamed {
+  var blamed = Blamed()
+  for arrival in @arrivals {
+    if arrival.cause is some(cause) {
+      blamed.get_or_insert(cause.pipe.from.name, []).push(cause.constraint)
+    }
+
+    if arrival.culprit is some(culprit) {
+      blamed.get_or_insert(culprit.pipe.from.name, []).push_unique(culprit.constraint)
+    }
+  }
+
+  blamed
 }

@@ -53,6 +53,50 @@ fn wording(link: Link, limit: Limit) -> Text {
   }
 }
 
+fn with_only(site: Site, is_kept: fn(Obstacle) -> Bool) -> Model {
+  var eased = copy site
+  for edit link in eased.links { link.obstacles.retain(is_kept) }
+  Model(eased)
+}
+
+// Every true account of what first forces the line too low, to follow one that names these.
+fn true_endings(expected: Model, last: Int, limit: Limit, over: Obstacle?) -> List<List<Text>> {
+  if limit is :ground(_, _) and over is none { return [[]] }
+
+  site = expected.site
+  bare = with_only(site, _ => false)
+  if bare.is_too_low(last) {
+    opening = "Even with no crossings, it would arrive at {bare.arrival(last)}, forced"
+    return true_reasons(bare, last, last, 0, 0)
+      .map(sentences => [sentences[0].replace("Forced", opening)])
+  }
+
+  var found = List<List<Text>>()
+  for link in site.links {
+    var earlier = site.links
+      .filter(other => other != link and expected.route(other.from, 0).has(link.from))
+      .flat_map(other => other.obstacles)
+    for suspect in link.obstacles.sorted_by(other => other.at) {
+      if with_only(site, other => earlier.has(other)).is_too_low(last) { break }
+      earlier.push(suspect)
+      if not with_only(site, other => earlier.has(other)).is_too_low(last) { continue }
+      if limit == :obstacle(suspect) or over == suspect {
+        found.push([])
+        continue
+      }
+
+      eased = with_only(site, other => other != suspect)
+      found.push([
+        "Working downstream, the first crossing to force it too low is {suspect.name}, at "
+          + "{in_meters(suspect.at)} along the pipe from M{link.from} to M{link.to}.",
+        "Without just that one, it would arrive at {eased.arrival(last)}.",
+      ])
+    }
+  }
+
+  found
+}
+
 // Every true account of why the pipe from manhole `last` arrives where it does. It looks upstream
 // from manhole `from`, below which the line loses `fallen` and `dropped`. Ties give several.
 fn true_reasons(
@@ -80,12 +124,11 @@ fn true_reasons(
     }
 
     if limit is :obstacle(named) {
-      var eased = copy site
-      eased.links[from - 1].obstacles.retain(other => other.name != named.name)
-      sentences.push("Without that crossing, it would arrive at {Model(eased).arrival(last)}.")
+      eased = with_only(site, other => other != named)
+      sentences.push("Without that crossing, it would arrive at {eased.arrival(last)}.")
     }
 
-    found.push(sentences)
+    for ending in true_endings(expected, last, limit, over) { found.push(sentences + ending) }
   }
 
   if not found.is_empty() { return found }
@@ -123,13 +166,9 @@ fn check_reasons(site: Site) {
 }
 
 test "the reasons that are printed are true of the model, to the millimeter" (seed: u64) {
-  check_reasons(random_site(seed, each(Kind.tiny, :crowded)))
-}
-
-fn with_only(site: Site, is_kept: fn(Obstacle) -> Bool) -> Model {
-  var eased = copy site
-  for edit link in eased.links { link.obstacles.retain(is_kept) }
-  Model(eased)
+  site = random_site(seed, each(Kind.tiny, :crowded))
+  check_reasons(site)
+  check_reasons(with_inlet_missed(site, seed))
 }
 
 // Moves the inlet to where the first line is too low, and mostly because of what it crosses.
@@ -191,7 +230,7 @@ fn check_causes(site: Site) {
   }
 }
 
-test "the constraint that's named is enough by itself to force the line that low" (seed: u64) {
+test "staying under the constraint that's named is enough to force the line that low" (seed: u64) {
   check_causes(random_site(seed, each(Kind.tiny, :crowded)))
 }
 

@@ -1,12 +1,11 @@
 // The schedule as an SVG sheet: the verdict, and then each run above its table.
 import unicode/wrapping
 import ./canvas { Canvas, Font, Point }
-import ./causes { Constraint }
 import ./figures { SpanFigure, StationFigure, crossing_note }
 import ./layout { Layout, margin }
 import ./panels { Panel, spread }
 import ./profile
-import ./schedule { Schedule }
+import ./schedule { Blamed, Schedule }
 
 const row_height = 20.0
 
@@ -90,7 +89,7 @@ fn wrap(font: Font, text: Str, width: F64) -> List<Text> {
 }
 
 // Short runs go side by side, as far as they fit.
-fn Sheet.draw_panels(edit self, all_panels: [Panel], blamed: Map<Text, Constraint>) {
+fn Sheet.draw_panels(edit self, all_panels: [Panel], blamed: Blamed) {
   var corner = Point { x: 0.0, y: @y }
   for panel in all_panels {
     var piece = Sheet { canvas: Canvas(), layout: @layout, y: 0.0 }
@@ -102,7 +101,7 @@ fn Sheet.draw_panels(edit self, all_panels: [Panel], blamed: Map<Text, Constrain
   }
 }
 
-fn Sheet.draw_panel(edit self, panel: Panel, blamed: Map<Text, Constraint>) {
+fn Sheet.draw_panel(edit self, panel: Panel, blamed: Blamed) {
   @y += 32.0
   @write(:heading, panel.title)
   @y = profile.draw(edit @canvas, @layout, panel, blamed, @y)

@@ -1,11 +1,13 @@
 // Says whether each line reaches the plant, and why not.
-import ./causes { Cause, explains }
-import ./network { Levels, Network }
+import ./causes { Cause, Constraint, explains }
+import ./culprits { Culprit }
+import ./network { Levels, Network, Pipe }
 import ./rules { is_designed }
 import ./units { meters }
 
-// A pipe that ends at the plant. It has a cause only if it's too low.
-pub data Arrival { pipe: Int, level: Int, cause: Cause? }
+// A pipe that ends at the plant. It has a cause only if it's too low, and a culprit as well if
+// something else was the first to make it so.
+pub data Arrival { pipe: Int, level: Int, cause: Cause?, culprit: Culprit? }
 
 pub spec fn is_true_of(network: Network, laid: [Levels], arrival: Arrival) -> Bool {
   network.pipes.get(arrival.pipe)?.to == network.plant
@@ -41,7 +43,13 @@ pub fn arrivals(network: Network, laid: [Levels]) -> List<Arrival> {
     level = laid[at].end
     is_too_low = level < network.plant_invert
     cause: Cause? = if is_too_low { causes.trace_back(network, inlets, laid, at) } else { none }
-    found.push(Arrival { pipe: at, level, cause })
+    culprit = if cause is some(named) {
+      culprits.find(network, inlets, laid, at, named)
+    } else {
+      none
+    }
+
+    found.push(Arrival { pipe: at, level, cause, culprit })
   }
 
   found
@@ -58,7 +66,7 @@ pub fn Arrival.headline(self, network: Network) -> Text {
 // The sentences that follow the headline.
 pub fn Arrival.reasons(self, network: Network) -> List<Text> {
   cause = @cause else return []
-  var sentences: List<Text> = ["Forced down by {describe(cause)}."]
+  var sentences: List<Text> = ["Forced down by {describe(cause.pipe, cause.constraint)}."]
   if cause.steepened_by is some(crossing) {
     sentences.push("That pipe can't lie flatter, as it has to pass over {crossing.name}.")
   }
@@ -75,21 +83,38 @@ pub fn Arrival.reasons(self, network: Network) -> List<Text> {
     sentences.push("Without that crossing, it would arrive at {against_inlet(network, level)}.")
   }
 
+  if @culprit is some(culprit) { sentences.append(accuse(network, culprit)) }
   sentences
 }
 
-fn describe(cause: Cause) -> Text {
-  pipe = cause.pipe
-  along = "along the pipe from {pipe.from.name} to {pipe.to.name}"
+fn accuse(network: Network, culprit: Culprit) -> List<Text> {
+  arrival = against_inlet(network, culprit.arrival)
+  match culprit.constraint {
+    :cover(_) => [
+      "Even with no crossings, it would arrive at {arrival}, forced down by "
+        + "{describe(culprit.pipe, culprit.constraint)}.",
+    ]
+    :crossing(crossing) => [
+      "Working downstream, the first crossing to force it too low is {crossing.name}, at "
+        + "{place(culprit.pipe, crossing.at())}.",
+      "Without just that one, it would arrive at {arrival}.",
+    ]
+  }
+}
+
+fn place(pipe: Pipe, at: Int) -> Text {
+  "{meters(at)} along the pipe from {pipe.from.name} to {pipe.to.name}"
+}
+
+fn describe(pipe: Pipe, constraint: Constraint) -> Text {
   cover = "the cover of {meters(pipe.cover)}"
-  match cause.constraint {
+  match constraint {
     :cover(point) if point.at == 0 =>
       "{cover} at {pipe.from.name}, where the ground is {meters(point.level)}"
     :cover(point) if point.at == pipe.length =>
       "{cover} at {pipe.to.name}, where the ground is {meters(point.level)}"
-    :cover(point) =>
-      "{cover} at {meters(point.at)} {along}, where the ground is {meters(point.level)}"
-    :crossing(crossing) => "{crossing.name}, at {meters(crossing.at())} {along}, which has to pass {meters(crossing.clearance)} under it"
+    :cover(point) => "{cover} at {place(pipe, point.at)}, where the ground is {meters(point.level)}"
+    :crossing(crossing) => "{crossing.name}, at {place(pipe, crossing.at())}, which has to pass {meters(crossing.clearance)} under it"
   }
 }
 

@@ -62,10 +62,18 @@ const cable = "crossing Cable at 45 top 7.45 size 50"
 test "a main that forces the line too low is named, though it then has to go under a cable" {
   expect verdict_for("7.5", cable)[0].starts_with("DRAINS")
   sentences = verdict_for("7.5", "crossing Culvert at 20 top 8.6 size 900\n{cable}")
-  expect sentences.any(sentence => sentence.contains("Culvert"))
+  expect sentences[1].starts_with("Forced down by Cable")
+  expect sentences[4..] == [
+    "Working downstream, the first crossing to force it too low is Culvert, at 20.000 along the "
+      + "pipe from A to B.",
+    "Without just that one, it would arrive at 7.800, 0.300 above the inlet at 7.500.",
+  ]
 }
 
 test "a ditch that forces the line too low is named, though it then has to go under a cable" {
   sentences = verdict_for("7.5", "ground at 20 level 8.4\n{cable}")
-  expect sentences.any(sentence => sentence.contains("where the ground is 8.400"))
+  expect sentences[4..] == [
+    "Even with no crossings, it would arrive at 6.400, 1.100 below the inlet at 7.500, forced down "
+      + "by the cover of 1.000 at 20.000 along the pipe from A to B, where the ground is 8.400.",
+  ]
 }

@@ -30,6 +30,12 @@ town '(i - 1)' | expect_exit 1 "one long line"
 expect_text 'reaches M0 at -4992.201'
 expect_text 'Forced down by Gas, at 20.000 along the pipe from M10000 to M9999'
 
+# The line would just reach this inlet if it crossed nothing, so every crossing is a suspect.
+town '(i - 1)' | sed 's/invert 8.5/invert -4991.2/; /pipe M10000 /a crossing Duct at 45 top 7.4 size 50' |
+  expect_exit 1 "one long line that goes under two crossings"
+expect_text 'Forced down by Duct'
+expect_text 'the first crossing to force it too low is Gas, at 20.000 along the pipe from M10000 '
+
 town 'int(i / 2)' | expect_exit 1 "a tree"
 expect_text 'reaches M0 at 0.799'
 
