@@ -101,6 +101,11 @@ test "a mistake is reported with its line" {
   expect mistake_in(base + bad.text).starts_with("line 7: {bad.message}")
 }
 
+test "a key isn't given a value from further along the line" {
+  expect mistake_in("{base}crossing Gas top at 9 20 size 100 clearance 0.3")
+    == "line 7: 'top' needs a value"
+}
+
 test "ground is refused if it's repeated or has no pipe" {
   expect mistake_in("{base}ground at 5 level 9\nground at 5 level 8")
     == "line 8: the ground at 5.000 is given twice"
