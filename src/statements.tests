@@ -1,3 +1,5 @@
+import random
+
 fn only(text: Str) -> Statement { split(text)[0] }
 
 fn value(word: Str) -> Value { Value { line: 1, label: "x", word } }
@@ -20,6 +22,27 @@ test "keys can come in any order" {
   expect statement.optional("width") is none
   expect statement.has_flag("under")
   statement.finish()
+}
+
+fn read_keys(line: Str, keys: [Text]) -> List<Text>? {
+  {
+    var statement = only(line)
+    _ = statement.has_flag("under")
+    values = keys.map(key => statement.required(key).text())
+    statement.finish()
+    values
+  } catch _ {
+    none
+  }
+}
+
+test "however words are jumbled, a key's value is the word written after it" (seed: u64) {
+  keys: List<Text> = ["at", "top", "size"]
+  var words = keys + ["1", "2", "3", "under"], rng = random.new(seed)
+  rng.shuffle(edit words)
+  following = keys.filter_map(key => words.get((try words.find(key)) + 1).map(word => Text(word)))
+  is_paired = following.sorted() == ["1", "2", "3"]
+  expect read_keys("crossing {words.join(" ")}", keys) == if is_paired { following } else { none }
 }
 
 test "a key that's missing, empty, repeated or unknown is refused" {
