@@ -10,8 +10,9 @@ pub Mistake is Shown {
   }
 }
 
-// Reading a value removes its words, so any that are left at the end weren't understood.
-pub type Statement { pub readonly line: Int, pub readonly keyword: Text, words: List<Text> }
+// Reading a value leaves gaps in place of its words, so any that are left at the end weren't
+// understood, and none gets a new neighbor.
+pub type Statement { pub readonly line: Int, pub readonly keyword: Text, words: List<Text?> }
 
 // A word, and what to call it in a message.
 pub type Value { line: Int, label: Text, word: Text }
@@ -20,10 +21,9 @@ pub fn split(text: Str) -> List<Statement> {
   var statements = List<Statement>()
   for index, line_text in text.trim_prefix("\u{feff}").lines() {
     line = index + 1
-    var words = split_words(line, line_text)
-    if words.is_empty() { continue }
-    keyword = words.remove(0)
-    statements.push(Statement { line, keyword, words })
+    words = split_words(line, line_text)
+    keyword = words.first() else continue
+    statements.push(Statement { line, keyword, words: words[1..].map(word => some(word)) })
   }
 
   statements
@@ -63,20 +63,28 @@ pub fn Statement.mistake(self, message: Str) -> Mistake { Mistake { line: @line,
 
 // Takes the next word, which has no key before it.
 pub fn Statement.next(edit self, what: Str) -> Value {
-  if @words.is_empty() or @words[0].is_blank() { fail @mistake("'{@keyword}' needs {what}") }
-  Value { line: @line, label: @keyword, word: @words.remove(0) }
+  at = @words.find_where(word => word is not none) else @words.size
+  word = @take_word(at) else ""
+  if word.is_blank() { fail @mistake("'{@keyword}' needs {what}") }
+  Value { line: @line, label: @keyword, word }
+}
+
+fn Statement.take_word(edit self, at: Int) -> Text? {
+  if at < @words.size { @words[at].take() } else { none }
 }
 
 // Takes all the words that are left, as one text.
-pub fn Statement.rest(edit self) -> Text { replace(edit @words, []).join(" ") }
+pub fn Statement.rest(edit self) -> Text {
+  replace(edit @words, []).filter_map(word => word).join(" ")
+}
 
 // Takes `key` and the word after it.
 pub fn Statement.optional(edit self, key: Str) -> Value? {
   at = try @words.find_where(word => word == key)
-  _ = @words.remove(at)
-  if at == @words.size { fail @mistake("'{key}' needs a value") }
+  @words[at] = none
   if @words.any(word => word == key) { fail @mistake("'{key}' is given twice") }
-  Value { line: @line, label: key, word: @words.remove(at) }
+  word = @take_word(at + 1) else fail @mistake("'{key}' needs a value")
+  Value { line: @line, label: key, word }
 }
 
 pub fn Statement.required(edit self, key: Str) -> Value {
@@ -85,12 +93,14 @@ pub fn Statement.required(edit self, key: Str) -> Value {
 
 pub fn Statement.has_flag(edit self, flag: Str) -> Bool {
   at = @words.find_where(word => word == flag) else return false
-  _ = @words.remove(at)
+  @words[at] = none
   true
 }
 
 pub fn Statement.finish(self) {
-  if @words.first() is some(word) { fail @mistake("'{word}' doesn't belong in '{@keyword}'") }
+  if @words.filter_map(word => word).first() is some(word) {
+    fail @mistake("'{word}' doesn't belong in '{@keyword}'")
+  }
 }
 
 pub fn Value.text(self) -> Text { @word }
