@@ -106,6 +106,11 @@ test "a key isn't given a value from further along the line" {
     == "line 7: 'top' needs a value"
 }
 
+test "a comment doesn't swallow a crossing that follows a lone carriage return" {
+  text = "{base}# from the gas map\rcrossing Gas at 20 top 9 size 100 clearance 0.3\n{last_pipe}"
+  expect mistake_in(text) == "line 7: only LF or CR LF can end a line"
+}
+
 test "ground is refused if it's repeated or has no pipe" {
   expect mistake_in("{base}ground at 5 level 9\nground at 5 level 8")
     == "line 8: the ground at 5.000 is given twice"
