@@ -14,6 +14,18 @@ test "an open quote or a character that can't be shown is refused" {
   expect split("title a{each("\u{1b}", "\u{202e}", "\u{ffff}")}b") fails Mistake { line: 1, .. }
 }
 
+// These are all that Unicode counts as the end of a line.
+test "what follows a line break is a statement of its own, or is refused" {
+  first = each("", "# note", "title A", "title A ", "title \"A\"", "cover 1 # note")
+  line_break = each("\n", "\r\n", "\r", "\u{b}", "\u{c}", "\u{85}", "\u{2028}", "\u{2029}")
+  statements = split("{first}{line_break}crossing Gas") catch _ {
+    expect not line_break.ends_with("\n")
+    return
+  }
+
+  expect statements.last()?.keyword == "crossing"
+}
+
 test "keys can come in any order" {
   var statement = only("crossing top under top -1.5 at 12")
   expect statement.next("a name").text() == "top"
