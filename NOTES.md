@@ -33,6 +33,8 @@
 - Cover and clearance have no defaults. A survey that needs one and doesn't give it is refused.
 - A number finer than a millimeter, or beyond 10 km, is refused. So is a pipe with no fall in whole
   millimeters between its permitted slopes, and a slope outside 1:1 to 1:1000000.
+- A line of the survey ends with LF or CR LF. Any other line break inside one is refused, even in a
+  comment.
 - Several pipes may end at the plant. Each gets its own verdict.
 - For a line that's too low, the sheet first names the constraint that sets its level. That's the
   last one that binds, and only one if several tie. The place is given along its pipe, as in the

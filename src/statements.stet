@@ -33,6 +33,10 @@ const blanks = ascii_set(" \t")
 
 fn split_words(line: Int, text: Str) -> List<Text> {
   var words = List<Text>(), rest = text.trim()
+  if rest.char_list().any(is_line_break) {
+    fail Mistake { line, message: "only LF or CR LF can end a line" }
+  }
+
   while not rest.is_empty() and not rest.starts_with("#") {
     (word, after) = cut_word(rest) else fail Mistake { line, message: "a quote isn't closed" }
     if word.char_list().any(is_unprintable) {
@@ -55,6 +59,9 @@ fn cut_word(text: Str) -> (Str, Str)? {
   end = text.find_in(blanks) else text.size
   (text[..end], text[end..])
 }
+
+// An editor may start a new line at any of these.
+fn is_line_break(char: Char) -> Bool { Int(char) is 0xa..=0xd | 0x85 | 0x2028 | 0x2029 }
 
 // XML can't hold U+FFFE or U+FFFF.
 fn is_unprintable(char: Char) -> Bool { char.is_unsafe_to_print() or Int(char) is 0xfffe | 0xffff }
