@@ -312,6 +312,14 @@ test "every panel is on the sheet, and clear of the others" (seed: u64) {
   }
 }
 
+test "the label of a shallow inlet is below the plant's name" {
+  site = long_run([])
+  shapes = draw_site(Site { ..site, invert: site.plant_ground - 200 }).1.drawings[0].shapes
+  name = shapes.first_where(shape => shape.text == "M0") else panic("the plant has no name")
+  label = shapes.first_where(shape => shape.text == "Inlet") else panic("the inlet has no label")
+  expect label.points[0].y >= name.points[0].y + 12.0
+}
+
 // Nothing is painted over a crossing, except another that's no larger.
 fn check_crossings_show(site: Site) {
   for panel in draw_site(site).1.drawings {

@@ -55,6 +55,12 @@ test "a name can't add markup" {
   expect not sheet.contains("<script") and sheet.contains("&lt;script&gt;&amp;")
 }
 
+test "names in Cyrillic capitals have room in their columns" {
+  name = "КОЛОДЕЦ ШЖМ-ЮЩ1"  // Chromium draws this 130.8 pixels wide.
+  schedule = Schedule(survey.parse(line_of(2).replace("M0", "\"{name}\"")))
+  expect Layout(panels.cut(schedule.runs[0])).column_width > 130.8
+}
+
 test "short runs go side by side, below the long one" {
   corners = sheet_of(mill_lane)
     .lines()
