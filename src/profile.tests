@@ -1,3 +1,4 @@
+import ./canvas { Font }
 import ./causes { Constraint }
 import ./model { Model, edges, ground_at, in_meters, manhole_number, surface }
 import ./panels
@@ -309,6 +310,24 @@ test "every panel is on the sheet, and clear of the others" (seed: u64) {
     expect area.left > 0.0 and area.right < page.size.x
     expect area.top > 0.0 and area.bottom < page.size.y
     expect not areas[..at].any(other => other.overlaps(area.grown(12.0)))
+  }
+}
+
+// The room that a shape takes if it's a text, from its capitals' tops to its baseline.
+fn text_bounds(shape: Shape) -> Bounds? {
+  text = try shape.text
+  font = Font.from_name(shape.style.cut(' ').0) else panic("a text has a font")
+  (Point { x, y }, width) = (shape.points[0], font.width(text))
+  left = if shape.style.ends_with("centered") { x - width / 2.0 } else { x }
+  Bounds { left, top: y - 0.8 * font.size, right: left + width, bottom: y }
+}
+
+test "no text is printed over another" (seed: u64) {
+  site = random_site(seed, each(Kind.all))
+  (_, page) = draw_site(Site { ..site, invert: each(site.invert, site.plant_ground) })
+  for shapes in page.drawings.map(panel => panel.shapes) + [page.top] {
+    areas = shapes.filter_map(text_bounds)
+    for at, area in areas { expect not areas[..at].any(other => other.overlaps(area)) }
   }
 }
 
