@@ -18,9 +18,15 @@ pub table Font | style: Str | size: F64 | is_bold: Bool {
 
 // An estimate, since the viewer chooses the font. It errs on the wide side.
 pub fn Font.width(self, text: Str) -> F64 {
-  capitals = text.bytes.count(byte => byte is 'A'..='Z' | 'm' | 'w')
-  ems = 0.56 * F64(unicode.display_width(text)) + 0.3 * F64(capitals)
+  wide = text.char_list().count(may_be_wide)
+  ems = 0.56 * F64(unicode.display_width(text)) + 0.3 * F64(wide)
   ems * @size * if @is_bold { 1.08 } else { 1.0 }
+}
+
+// Whether a character that takes one column in a terminal may be much wider than a digit.
+fn may_be_wide(char: Char) -> Bool {
+  char is 'A'..='Z' | 'm' | 'w' | '@' | '%'
+    or (char.utf8_size() > 1 and unicode.char_width(char) == 1)
 }
 
 pub fn Canvas.new() -> Canvas { Canvas {} }

@@ -11,6 +11,8 @@ import ./units { meters }
 // Manholes are symbols. To scale, they would be a few pixels wide.
 const manhole_radius = 6.0
 
+const inlet_label_height = 28.0
+
 // Places a panel's distances and levels on the sheet. `datum` is the level at `bottom`.
 type Profile { layout: Layout, panel: read Panel, datum: Int, bottom: F64 }
 
@@ -25,7 +27,8 @@ fn Profile.point(self, distance: Int, level: Int) -> Point {
 // Draws the panel below `top`, and returns where it ends.
 pub fn draw(edit canvas: Canvas, layout: Layout, panel: Panel, blamed: Blamed, top: F64) -> F64 {
   labels = flags.stack(flags_of(layout, panel, blamed))
-  drawing_top = top + flags.height(labels)
+  flags_bottom = top + flags.height(labels)
+  drawing_top = flags_bottom + headroom(layout, panel)
   step = layout.grid_step()
   datum = (panel.lowest() - step / 2).floor_div(step) * step
   bottom = drawing_top + layout.height(panel.highest() - datum)
@@ -34,7 +37,7 @@ pub fn draw(edit canvas: Canvas, layout: Layout, panel: Panel, blamed: Blamed, t
   profile.draw_ground(edit canvas)
   profile.draw_grid(edit canvas, step)
   for label in labels {
-    label.draw(edit canvas, drawing_top, profile.y(label.flag.level))
+    label.draw(edit canvas, flags_bottom, profile.y(label.flag.level))
   }
 
   for span in panel.spans { profile.draw_pipe(edit canvas, span) }
@@ -47,6 +50,12 @@ pub fn draw(edit canvas: Canvas, layout: Layout, panel: Panel, blamed: Blamed, t
 
   profile.draw_crossings(edit canvas)
   bottom
+}
+
+// How far the label of the plant's inlet would stick out above the drawing.
+fn headroom(layout: Layout, panel: Panel) -> F64 {
+  invert = panel.stations[panel.spans.size].plant_invert else return 0.0
+  max(inlet_label_height - layout.height(panel.highest() - invert), 0.0)
 }
 
 // Where along a pipe, and at what level, each constraint that's blamed bears on it.
