@@ -183,6 +183,7 @@ pub proof fn printed_drops_and_depths_agree(station: Station) {
   spec ground = read_thousandths(StationFigure.ground.of(station))
   spec inlet = read_thousandths(StationFigure.invert_in.of(station))
   spec outlet = read_thousandths(StationFigure.invert_out.of(station))
+  claim ground == station.manhole.ground
   claim if station.inlet is not none {
     inlet == station.inlet
       and subtracts(ground, inlet, read_thousandths(StationFigure.depth_in.of(station)))

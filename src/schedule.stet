@@ -12,6 +12,12 @@ pub fn Schedule.new(take network: Network) -> Schedule {
   claim result.network == given
   claim every run in result.runs { shows_design(given, design.lay_all(given), run) }
   claim every arrival in result.arrivals { is_true_of(given, design.lay_all(given), arrival) }
+  claim every at, pipe in given.pipes {
+    if pipe.to.name == given.plant.name {
+      any arrival in result.arrivals { arrival.pipe == at }
+    }
+  }
+
   claim result.is_too_low() == any at, pipe in given.pipes {
     pipe.to.name == given.plant.name and design.lay_all(given)[at].end < given.plant_invert
   }
