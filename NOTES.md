@@ -1,6 +1,12 @@
 # Notes
 
 ## Open questions
+- **How far should a manhole keep from a crossing?** The survey gives manholes no size, so it's not
+  checked. A pipe may pass well over a main just before a manhole, whose shaft and outlet then go
+  down right beside it, with no warning. A manhole's diameter would let that be refused.
+- **Should an unlikely `top` be refused?** A crossing above the ground or far below it is taken at its
+  word, as it may be an overhead line or a tunnel. So if a depth is given in place of a level, the
+  real crossing isn't avoided, and only the drawing and the large gap show the slip.
 - **Which end of a pipe should be shallow, when both can't be?** To get under a main, a pipe can
   start high and dive, or start low and stay flat. It stays flat here, because that keeps its
   downstream end highest, and so never gives away height that the plant may need. The price is a
@@ -10,7 +16,9 @@
 - **Should a third constraint ever be named?** When a pipe is squeezed over one crossing and under
   something else, those two are named. Rarely, the slot between them, less than a millimeter high,
   holds some higher whole-millimeter levels that only a third constraint rules out. That's treated as
-  a tie, and the third isn't named.
+  a tie, so the third is named only if it's what first makes the line too low.
+- **Should crossings that are close together be drawn apart?** Two ducts of one size that are 0.2 m
+  apart look like one on a long run. They're left where they belong, each with its label and note.
 
 ## Rules that must always hold
 1. No pipe runs uphill. Each one falls, within the slopes that I permit.

@@ -29,8 +29,9 @@ plant, 1 if it's too low, 2 for a mistake in the survey or the command, and 3 if
       crossing "Gas main" at 12 top 50.3 size 180
 
 `size`, `wall` and `width` are in whole millimeters. Other numbers are in meters, to three decimals.
-Put a name that has spaces in quotes. `ground` and `crossing` belong to the pipe above them, and `at`
-is measured from its upstream manhole. Other lines can come in any order.
+A word that starts with `#` begins a comment. Put a name in quotes if it has spaces or starts with
+`#`, and likewise a title such as `"Phase #2"`. `ground` and `crossing` belong to the pipe above
+them, and `at` is measured from its upstream manhole. Other lines can come in any order.
 
 | Line | What it gives |
 |-|-|
@@ -62,15 +63,18 @@ Every network gets levels, with no crash or endless loop, and they keep these ru
 Whenever the verdicts are worked out:
 - Each pipe that ends at the plant has one, and no other pipe has any. It's counted as too low
   exactly when it's below the inlet.
-- The constraint that's named is on a pipe of that line. From there to the plant, the line takes the
-  flattest slopes and the least drops, and their totals are right.
+- The constraint that's named first is on a pipe of that line. From there to the plant, the line
+  takes the flattest slopes and the least drops, and their totals are right.
 - If it's named by itself, no levels that stay under it, and keep to the slopes and drops, arrive
   higher. That's so even with all other crossings and ground out of the way.
 - If a crossing that the pipe has to pass over is named too, the two together keep that pipe from
   ending one millimeter higher. That doesn't cover higher ends (see the open questions in NOTES.md).
 
+Those last two take it as given which side of a crossing the pipe is on. Something else may have put
+it there, and naming that is only tested.
+
 Whenever the tables' figures are worked out:
-- The levels are those of the design.
+- The levels are those of the design and the survey.
 - Read back from their text, the levels, falls, drops and depths agree exactly, and so do the
   distances and lengths.
 - The numbers for a slope, a deepest trench and a gap are rightly rounded. A gap is on the side that's
@@ -79,13 +83,15 @@ Whenever the tables' figures are worked out:
 ## What's only tested
 - Reading the survey, and putting its pipes in order. The order is also checked on every run.
 - The report: that each pipe is in one run, and that each figure and sentence is right and in its
-  place. That includes the level "without that crossing", and that no later pipe has a constraint
-  that binds. It's compared with a model that tries every level, on tiny generated sewers. Which of
-  a pipe's constraints is named when they tie has only examples.
+  place. That includes where the line would arrive without a crossing, what first forces it too low,
+  and that no later pipe has a constraint that binds. It's compared with a model that tries every
+  level, on tiny generated sewers. Which of a pipe's constraints is named when they tie has only
+  examples.
 - The sheet, which is read back and measured on generated sewers, both tiny and full-size: its tables
-  and verdicts, that things are drawn and ringed where they belong, and that nothing is painted over
-  a crossing except another that's no larger. No test renders it, so colors and the real widths of
-  text aren't checked.
+  and verdicts, that things are drawn and ringed where they belong, that no texts overlap, and that
+  nothing is painted over a crossing except another that's no larger. No test renders it, so colors
+  aren't checked, and the widths of text are checked only against samples of a few alphabets.
+- That the sheet is never saved over a survey.
 - The exit codes, and that the rest of the program finishes without a crash, on surveys of up to
   10,000 pipes.
 
