@@ -7,18 +7,6 @@
 - **Should an unlikely `top` be refused?** A crossing above the ground or far below it is taken at its
   word, as it may be an overhead line or a tunnel. So if a depth is given in place of a level, the
   real crossing isn't avoided, and only the drawing and the large gap show the slip.
-- **Which end of a pipe should be shallow, when both can't be?** To get under a main, a pipe can
-  start high and dive, or start low and stay flat. It stays flat here, because that keeps its
-  downstream end highest, and so never gives away height that the plant may need. The price is a
-  drop and a deeper trench at its upstream manhole. Another manhole just before the main avoids that.
-- **What does a trench depth reach to?** Here it's the invert (the inside bottom of the pipe), so
-  that it's the difference of two printed levels. The wall and any bedding are extra.
-- **Should a third constraint ever be named?** When a pipe is squeezed over one crossing and under
-  something else, those two are named. Rarely, the slot between them, less than a millimeter high,
-  holds some higher whole-millimeter levels that only a third constraint rules out. That's treated as
-  a tie, so the third is named only if it's what first makes the line too low.
-- **Should crossings that are close together be drawn apart?** Two ducts of one size that are 0.2 m
-  apart look like one on a long run. They're left where they belong, each with its label and note.
 
 ## Rules that must always hold
 1. No pipe runs uphill. Each one falls, within the slopes that I permit.
@@ -33,6 +21,8 @@
 
 ## Other rules
 - A pipe goes over or under a crossing, whichever lets it end higher. There's no limit on depth.
+- To get under a main, a pipe starts low and stays flat, which keeps its downstream end highest.
+- A trench depth reaches to the invert. The wall and any bedding are extra.
 - A drop goes in a manhole wherever the outlet has to start lower: at a junction, before a crossing
   or a dip, or above ground that's steeper than the pipe may be. The plant takes any spare height.
 - Lengths are on plan. Cover, clearance and a pipe's height are measured vertically.
@@ -50,10 +40,14 @@
 - If that involves a crossing, the sheet also names and rings whatever else first made the line too
   low. That's the cover, if it's too low with no crossings. Otherwise it's the crossing that takes it
   below the inlet when they're put back one by one, working downstream.
+- When a pipe is squeezed over one crossing and under something else, those two are named. A third
+  constraint that only closes a slot of under a millimeter between them is a tie, so it's named only
+  if it's what first makes the line too low.
 - At a junction, the branch that has come furthest carries on as the run. Runs are listed longest
   first, and one of more than ten pipes is drawn in parts. The whole sheet has one pair of scales.
 - Manholes and small crossings are drawn larger than life, so a crossing near a manhole is drawn in
-  front of it. Crossings of one size that are close together may overlap, but each has its own label.
+  front of it. Crossings that are close together are drawn where they belong, so they may overlap,
+  but each has its own label and note.
 - A printed slope is rounded to a tenth, a gap is rounded down, and a deepest trench is rounded up.
 - The sheet is still saved when the line is too low. It's never saved over a survey, as it only
   replaces a file that's empty or starts with a tag, as SVG does.

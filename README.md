@@ -68,7 +68,7 @@ Whenever the verdicts are worked out:
 - If it's named by itself, no levels that stay under it, and keep to the slopes and drops, arrive
   higher. That's so even with all other crossings and ground out of the way.
 - If a crossing that the pipe has to pass over is named too, the two together keep that pipe from
-  ending one millimeter higher. That doesn't cover higher ends (see the open questions in NOTES.md).
+  ending one millimeter higher. That doesn't cover higher ends, which a third may rule out.
 
 Those last two take it as given which side of a crossing the pipe is on. Something else may have put
 it there, and naming that is only tested.
