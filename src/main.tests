@@ -122,3 +122,29 @@ test "a sheet that can't be saved exits with 3" with scenarios {
     expect run_command("good --svg nowhere/out.svg").exit_code == 3
   })
 }
+
+// Three lines.
+const limits = """
+  cover 1.2
+  clearance 0.3
+  size 150 flattest 1:100 steepest 1:15 wall 10
+
+  """
+
+// Six lines. The ground falls by 10 mm in each meter, and is at 51.7 halfway.
+const street = limits + """
+  manhole A ground 52
+  plant Works ground 51.4 invert 48.5
+  pipe A Works length 60 size 150
+
+  """
+
+test "a depth that's typed as a level is refused, with no report or sheet" with scenarios {
+  input = street + "crossing Gas at 30 top 1.2 size 180"
+  stderr = "long-section: line 7: 'Gas' is more than 10.000 below the ground, which is at 51.700 "
+    + "there. 'top' is a level and not a depth. If it's right, add 'confirmed'\n"
+  with_tool(() => {
+    expect run_command("- --svg out.svg", input: input) == CommandResult { exit_code: 2, stderr }
+    expect scenarios.read_file("out.svg") is none
+  })
+}
