@@ -42,6 +42,14 @@ pub fn surface(site: Site, link: Link) -> List<(Int, Int)> {
   (link.dips + [(0, link.ground), (link.length, ground_at(site, link.to))]).sorted()
 }
 
+// The ground's level at a distance along a link. It's exact wherever that's a whole number.
+pub fn ground_along(site: Site, link: Link, at: Int) -> F64 {
+  points = surface(site, link)
+  (near, near_level) = points.last_where(point => point.0 <= at) else panic("that's off the link")
+  (far, far_level) = points.first_where(point => point.0 > at) else panic("that's off the link")
+  F64(near_level * (far - at) + far_level * (at - near)) / F64(far - near)
+}
+
 pub fn least_drop(site: Site, inlet: Link, outlet: Link) -> Int {
   max(site.step, if site.crowns { outlet.gauge.bore - inlet.gauge.bore } else { 0 })
 }

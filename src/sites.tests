@@ -12,6 +12,7 @@ pub data Obstacle {
   width: Int,
   clearance: Int,
   under: Bool = false,
+  confirmed: Bool = false,
 }
 
 // Manhole `from` and its outlet, which leads to the lower-numbered manhole `to`. The plant is 0.
@@ -127,6 +128,7 @@ fn Generator.obstacle(edit self, name: Str, length: Int) -> Obstacle {
     width,
     clearance: @height(0, 2),
     under: @between(0, 2 * @kind.max_obstacles) == 0,
+    confirmed: true,  // It may be above the ground.
   }
 }
 
@@ -145,13 +147,19 @@ pub fn Site.text(self) -> Text {
     text += "\nmanhole M{link.from} ground {link.ground}e-3"
     text += "\npipe M{link.from} M{link.to} length {link.length}e-3 size {link.gauge.bore}"
     if link.cover != @cover { text += " cover {link.cover}e-3" }
-    for (at, level) in link.dips { text += "\nground at {at}e-3 level {level}e-3" }
+
+    // Some of the ground is written before the crossings, and the rest after them.
+    ground = link.dips.map(((at, level)) => "\nground at {at}e-3 level {level}e-3")
+    text += ground[..ground.size / 2].join("")
     for other in link.obstacles {
       text += "\ncrossing {other.name} at {other.at}e-3 top {other.top}e-3 size {other.size}"
       if other.width != other.size { text += " width {other.width}" }
       if other.clearance != @clearance { text += " clearance {other.clearance}e-3" }
       if other.under { text += " under" }
+      if other.confirmed { text += " confirmed" }
     }
+
+    text += ground[ground.size / 2..].join("")
   }
 
   for Gauge { bore, wall, flattest, steepest } in gauges {

@@ -163,6 +163,7 @@ fn Survey.add_crossing(edit self, edit statement: Statement) {
     must_pass_under: statement.has_flag("under"),
   }
 
+  _ = statement.has_flag("confirmed")
   pipe.crossings.insert(pipe.crossings.partition_point(other => other.at() <= at), crossing)
 }
 

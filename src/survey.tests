@@ -1,3 +1,5 @@
+import ./model { ground_along }
+import ./sites { Kind, Link, Obstacle, Site, random_site }
 import ./units { Slope }
 
 // Six lines, so that a line added to it is line 7.
@@ -122,4 +124,51 @@ test "every manhole has to drain to the plant" {
   expect mistake_in("plant P ground 1 invert 0") == "there's no 'pipe' line"
   expect mistake_in(base) == "no pipe leaves 'B', so it can't drain"
   expect mistake_in("{base}pipe B {each("A", "B")} length 5 size 200").contains("run in a loop")
+}
+
+// One of a site's crossings, with its link.
+fn pick_crossing(site: Site, seed: u64) -> (Link, Obstacle)? {
+  all = site.links.flat_map(link => link.obstacles.map(other => (link, other)))
+  if all.is_empty() { none } else { all[Int(seed % u64(all.size))] }
+}
+
+// The site's survey, with `changed` in place of the crossing that has its name.
+fn survey_with(take site: Site, changed: Obstacle) -> Text {
+  for edit link in site.links {
+    for edit other in link.obstacles {
+      if other.name == changed.name { other = changed }
+    }
+  }
+
+  site.text()
+}
+
+// How a message about this crossing starts.
+fn opening(text: Str, other: Obstacle) -> Text {
+  index = text.lines().find_where(line => line.starts_with("crossing {other.name} "))
+    else panic("the crossing is in the survey")
+  "line {index + 1}: '{other.name}'"
+}
+
+test "a crossing is refused just if it's unconfirmed, and above the ground or over 10 m down" (
+  seed: u64,
+) {
+  site = random_site(seed, each(Kind.tiny, :full_size))
+  (link, other) = pick_crossing(site, seed) else return
+  ground = ground_along(site, link, other.at)
+  whole = ground.round().to_int() else panic("the ground is finite")
+  for limit in [whole - 10_000, whole + other.size] {
+    for offset in [-50_000, -1, 0, 1, 50_000] {
+      moved = Obstacle { ..other, top: limit + offset }
+      text = survey_with(site, Obstacle { ..moved, confirmed: false })
+      confirmed = parse(survey_with(site, Obstacle { ..moved, confirmed: true }))
+      if F64(moved.top + 10_000) < ground {
+        expect mistake_in(text).starts_with("{opening(text, other)} is more than 10.000 below")
+      } else if F64(moved.top - moved.size) > ground {
+        expect mistake_in(text).starts_with("{opening(text, other)} is above the ground")
+      } else {
+        expect parse(text) == confirmed
+      }
+    }
+  }
 }
