@@ -4,9 +4,6 @@
 - **How far should a manhole keep from a crossing?** The survey gives manholes no size, so it's not
   checked. A pipe may pass well over a main just before a manhole, whose shaft and outlet then go
   down right beside it, with no warning. A manhole's diameter would let that be refused.
-- **Should an unlikely `top` be refused?** A crossing above the ground or far below it is taken at its
-  word, as it may be an overhead line or a tunnel. So if a depth is given in place of a level, the
-  real crossing isn't avoided, and only the drawing and the large gap show the slip.
 
 ## Rules that must always hold
 1. No pipe runs uphill. Each one falls, within the slopes that I permit.
@@ -18,6 +15,7 @@
 6. The printed levels, falls, drops and depths agree exactly, to the millimeter.
 7. If the line arrives too low, the sheet says so, and names the constraint that forced it down.
 8. Every crossing can be seen on the sheet. Only another crossing that's no larger may overlap it.
+9. No crossing wholly above the ground, or more than 10 m below it, is accepted unless I confirmed it.
 
 ## Other rules
 - A pipe goes over or under a crossing, whichever lets it end higher. There's no limit on depth.

@@ -45,7 +45,11 @@ them, and `at` is measured from its upstream manhole. Other lines can come in an
 | `plant NAME ground M invert M` | The existing inlet. A pipe has to arrive at or above its invert. |
 | `pipe FROM TO length M size MM [cover M]` | A straight pipe, in the direction of flow. |
 | `ground at M level M` | A dip or a rise. The ground is straight between the levels that you give. |
-| `crossing NAME at M top M size MM [width MM] [clearance M] [under]` | A cable or a main. `top` is a level and not a depth. `size` is its outside height, and its width too unless that's given. With `under`, the sewer may not pass over it. |
+| `crossing NAME at M top M size MM [width MM] [clearance M] [under] [confirmed]` | A cable or a main. `top` is a level and not a depth. `size` is its outside height, and its width too unless that's given. With `under`, the sewer may not pass over it. |
+
+A crossing is refused if its top is more than 10 m below the ground at its `at`, or its underside is
+above that ground. For a real tunnel or overhead line, add `confirmed`, which lifts this check and
+does nothing else. A wrong `top` inside that range goes unnoticed, as a depth may on low-lying ground.
 
 ## What's proved
 The proofs start from the manholes, pipes and limits as they were read, and stop at the single
@@ -59,6 +63,9 @@ Every network gets levels, with no crash or endless loop, and they keep these ru
   crossing. It goes under each one that's marked `under`.
 - No other whole-millimeter levels within the limits end any pipe higher. So if these are too low
   for the plant, all others are too. Given its end, no pipe could start higher.
+
+Whenever a crossing's `top` is checked, it passes exactly when it's within range of the unrounded
+ground. That each unconfirmed crossing gets the check, with all of its pipe's ground, is only tested.
 
 Whenever the verdicts are worked out:
 - Each pipe that ends at the plant has one, and no other pipe has any. It's counted as too low

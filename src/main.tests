@@ -148,3 +148,83 @@ test "a depth that's typed as a level is refused, with no report or sheet" with 
     expect scenarios.read_file("out.svg") is none
   })
 }
+
+test "given its level, the main is passed under" with scenarios {
+  input = street + "crossing Gas at 30 top 50.5 size 180"
+  stdout = """
+    Sewer to Works
+
+    DRAINS BY GRAVITY: the pipe from A reaches Works at 49.559, 1.059 above the inlet at 48.500.
+
+    Run 1: A to Works
+
+    Manhole  Distance  Ground level  Invert in  Invert out  Drop  Trench depth in  Trench depth out
+    A           0.000        52.000          -      50.159     -                -             1.841
+    Works      60.000        51.400     49.559           -     -            1.841                 -
+
+    Pipe        Size (mm)  Length   Fall    Slope  Deepest trench
+    A to Works        150  60.000  0.600  1:100.0           1.841
+
+    Gas at 30.000, top 50.500: the sewer passes under it, 0.300 clear (needs 0.300).
+
+    """
+  with_tool(() => {
+    expect run_command("-", input: input) == CommandResult { exit_code: 0, stdout }
+  })
+}
+
+test "a crossing may be confirmed, exactly 10 m down or resting on the ground" with scenarios {
+  input = street + """
+    crossing Tunnel at 10 top 30 size 3000 confirmed
+    crossing Culvert at 30 top 41.5 size 1000
+    crossing Steam at 45 top 51.65 size 200
+    ground at 30 level 51.5
+    """
+  stdout = """
+    Sewer to Works
+
+    DRAINS BY GRAVITY: the pipe from A reaches Works at 49.840, 1.340 above the inlet at 48.500.
+
+    Run 1: A to Works
+
+    Manhole  Distance  Ground level  Invert in  Invert out  Drop  Trench depth in  Trench depth out
+    A           0.000        52.000          -      50.440     -                -             1.560
+    Works      60.000        51.400     49.840           -     -            1.560                 -
+
+    Pipe        Size (mm)  Length   Fall    Slope  Deepest trench
+    A to Works        150  60.000  0.600  1:100.0           1.560
+
+    Tunnel at 10.000, top 30.000: the sewer passes over it, 20.315 clear (needs 0.300).
+    Culvert at 30.000, top 41.500: the sewer passes over it, 8.625 clear (needs 0.300).
+    Steam at 45.000, top 51.650: the sewer passes under it, 1.299 clear (needs 0.300).
+
+    """
+  with_tool(() => {
+    expect run_command("-", input: input) == CommandResult { exit_code: 0, stdout }
+  })
+}
+
+fn check_refused(input: Str, opening: Str) {
+  refusal = run_command("- --svg out.svg", input: input)
+  expect refusal.exit_code == 2 and refusal.stdout == ""
+  expect refusal.stderr.starts_with("long-section: {opening}")
+  expect scenarios.read_file("out.svg") is none
+}
+
+test "a top that's out of range is refused, even by less than a millimeter" with scenarios {
+  with_tool(() => {
+    check_refused(
+      street + "crossing Gas at 30 top 505 size 180",
+      "line 7: 'Gas' is above the ground, which is at 51.700 there. 'top' is a level and not a "
+        + "depth. If it's right, add 'confirmed'\n",
+    )
+    check_refused(
+      street + "crossing Steam at 45.1 top 51.65 size 200\nground at 30 level 51.5",
+      "line 7: 'Steam' is above the ground, which is at 51.449 there.",
+    )
+    check_refused(
+      street + "crossing Culvert at 29.97 top 41.7 size 1000",
+      "line 7: 'Culvert' is more than 10.000 below the ground, which is at 51.701 there.",
+    )
+  })
+}

@@ -246,7 +246,7 @@ fn link_of(
   (from, to) = ends
   gauge = Gauge { bore, wall: 1, flattest: 30, steepest: 33 }
   obstacles = crossings.map(((at, top, size)) => {
-    Obstacle { name: "X{at}", at, top, size, width: size, clearance: 1 }
+    Obstacle { name: "X{at}", at, top, size, width: size, clearance: 1, confirmed: true }
   })
 
   Link { from, to, ground, length, gauge, cover: 3, dips: copy dips, obstacles }

@@ -1,10 +1,14 @@
 // Reads the engineer's survey file into a network. README.md describes the format.
 import graph
 import ./network { Crossing, GroundPoint, Manhole, Network, Pipe, PipeSize }
+import ./siting { max_depth }
 import ./statements { Mistake, Statement }
 import ./units { Distance, Level, meters }
 
 data Plant { name: Text, invert: Level }
+
+// A crossing whose top has to be checked, once all of its pipe's ground has been read.
+data Unconfirmed { line: Int, pipe: Size, crossing: Crossing }
 
 // What has been read so far.
 type Survey {
@@ -18,6 +22,7 @@ type Survey {
   manholes: Map<Text, Manhole> = Map(),  // with the plant
   pipes: List<Pipe> = [],
   outlets: Map<Text, Size> = Map(),  // the pipe that leaves each manhole
+  unconfirmed: List<Unconfirmed> = [],
 }
 
 pub fn parse(text: Str) -> Network {
@@ -33,6 +38,7 @@ pub fn parse(text: Str) -> Network {
   }
 
   for statement in pipework { survey.add(statement) }
+  survey.check_tops()
   survey.network()
 }
 
@@ -163,8 +169,26 @@ fn Survey.add_crossing(edit self, edit statement: Statement) {
     must_pass_under: statement.has_flag("under"),
   }
 
-  _ = statement.has_flag("confirmed")
   pipe.crossings.insert(pipe.crossings.partition_point(other => other.at() <= at), crossing)
+  if not statement.has_flag("confirmed") {
+    @unconfirmed.push(Unconfirmed { line: statement.line, pipe: @pipes.size - 1, crossing })
+  }
+}
+
+fn Survey.check_tops(self) {
+  for Unconfirmed { line, pipe, crossing } in @unconfirmed {
+    doubt = siting.doubt_about_top(@pipes[pipe], crossing) else continue
+    (side, ground) = match doubt {
+      :too_deep(level) => ("more than {meters(max_depth)} below", level)
+      :overhead(level) => ("above", level)
+    }
+
+    fail Mistake {
+      line,
+      message: "'{crossing.name}' is {side} the ground, which is at {meters(ground)} there. "
+        + "'top' is a level and not a depth. If it's right, add 'confirmed'",
+    }
+  }
 }
 
 fn Survey.network(self) -> Network {
