@@ -228,3 +228,17 @@ test "a top that's out of range is refused, even by less than a millimeter" with
     )
   })
 }
+
+test "a main that a deep manhole would be sunk onto is refused" with scenarios {
+  input = limits + """
+    manhole A ground 52.4
+    manhole B ground 52
+    manhole C ground 51.5
+    plant Works ground 51.4 invert 48.5
+    pipe A B length 40 size 150
+      crossing Gas at 39.9 top 49.9 size 200
+    pipe C B length 40 size 150
+    pipe B Works length 40 size 150
+    """
+  with_tool(() => check_refused(input, "line 9: 'Gas' is too near 'B': its edge has to be 0.300 "))
+}
