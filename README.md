@@ -28,7 +28,8 @@ plant, 1 if it's too low, 2 for a mistake in the survey or the command, and 3 if
     pipe B Works length 60 size 150
       crossing "Gas main" at 12 top 50.3 size 180
 
-`size`, `wall` and `width` are in whole millimeters. Other numbers are in meters, to three decimals.
+`size`, `wall`, `width` and `shaft` are in whole millimeters. Other numbers are in meters, to three
+decimals.
 A word that starts with `#` begins a comment. Put a name in quotes if it has spaces or starts with
 `#`, and likewise a title such as `"Phase #2"`. `ground` and `crossing` belong to the pipe above
 them, and `at` is measured from its upstream manhole. Other lines can come in any order.
@@ -39,6 +40,7 @@ them, and `at` is measured from its upstream manhole. Other lines can come in an
 | `cover M` | The least soil over the outside of a pipe. |
 | `clearance M` | The least vertical gap between the outside of a pipe and what it crosses. |
 | `step M` | The least drop through a manhole. It's 0 if left out. |
+| `shaft MM` | The outside width of every manhole, including the plant's. It's 0 if left out. It changes no length, level or drawing. |
 | `match crowns` | That a larger outlet's crown must be no higher than its inlets'. The default is `match inverts`. |
 | `size MM flattest SLOPE steepest SLOPE [wall MM]` | An inside diameter, and the slopes that it permits. |
 | `manhole NAME ground M` | A manhole. Exactly one pipe has to leave it. |

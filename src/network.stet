@@ -30,6 +30,7 @@ pub data Pipe {
   length: Length,
   size: PipeSize,
   cover: Distance,                   // the least soil over the outside of the pipe
+  shaft_radius: Distance = 0,        // how far each manhole's shaft reaches along the pipe
   surveyed: List<GroundPoint> = [],  // the ground between the manholes, from upstream
   crossings: List<Crossing> = [],
   next: Size? = none,  // the pipe that leaves `to`, or none if that's the plant

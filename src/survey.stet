@@ -16,6 +16,7 @@ type Survey {
   cover: Distance? = none,
   clearance: Distance? = none,
   step: Distance? = none,
+  shaft: Distance? = none,
   matches_crowns: Bool? = none,
   plant: Plant? = none,
   sizes: Map<Int, PipeSize> = Map(),     // by bore
@@ -48,6 +49,7 @@ fn Survey.add(edit self, take statement: Statement) {
     "cover" => set_once(edit @cover, statement.next("a depth").distance(), statement)
     "clearance" => set_once(edit @clearance, statement.next("a gap").distance(), statement)
     "step" => set_once(edit @step, statement.next("a drop").distance(), statement)
+    "shaft" => set_once(edit @shaft, statement.next("a width").thickness(), statement)
     "match" => set_once(edit @matches_crowns, read_matches_crowns(edit statement), statement)
     "size" => @add_size(edit statement)
     "manhole" => _ = @add_manhole(edit statement)
@@ -117,8 +119,9 @@ fn Survey.add_pipe(edit self, edit statement: Statement) {
   }
 
   cover = own_or_default(edit statement, "cover", @cover)
+  shaft_radius = (@shaft else 0).ceil_div(2)
   @outlets[from.name] = @pipes.size
-  @pipes.push(Pipe { from, to, length, size, cover })
+  @pipes.push(Pipe { from, to, length, size, cover, shaft_radius })
 }
 
 fn Survey.read_manhole(self, edit statement: Statement) -> Manhole {

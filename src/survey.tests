@@ -79,6 +79,22 @@ test "ground and crossings belong to the pipe above them, and are sorted along i
   ]
 }
 
+test "a shaft can be given anywhere, and an odd width is taken as a millimeter more" {
+  (width, radius) = each((0, 0), (1200, 600), (1201, 601))
+  text = each(
+    "shaft {width}\n{base}{last_pipe}",
+    "{base}shaft {width}\n{last_pipe}",
+    "{base}{last_pipe}\nshaft {width}",
+  )
+  expect parse(text).pipes.map(pipe => pipe.shaft_radius) == [radius, radius]
+}
+
+test "a shaft is given once, in whole millimeters" {
+  expect mistake_in("shaft 0\nshaft 0") == "line 2: 'shaft' is given twice"
+  expect mistake_in("shaft") == "line 1: 'shaft' needs a width"
+  expect mistake_in("shaft {each("1.2", "-1")}").contains("should be whole millimeters from 0")
+}
+
 table BadLine   | text: Str                            | message: Str {
   unknown       | "pump A"                             | "no statement begins with 'pump'"
   second_cover  | "cover 2"                            | "'cover' is given twice"
