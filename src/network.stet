@@ -37,7 +37,11 @@ pub data Pipe {
 }
   where size.flattest.least_fall(length) <= size.steepest.greatest_fall(length),
     every point in surveyed { point.at <= length },
-    every crossing in crossings { crossing.far_edge <= length }
+    // A shaft may be sunk to any depth, so crossings keep their clearance from it on plan.
+    every crossing in crossings {
+      shaft_radius <= crossing.near_edge - crossing.clearance
+        and crossing.far_edge + crossing.clearance <= length - shaft_radius
+    }
 
 // The ground over the pipe, from manhole to manhole. It's straight between these points.
 pub fn Pipe.ground(self) -> List<GroundPoint> {

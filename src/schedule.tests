@@ -259,9 +259,14 @@ fn site_of(plant_ground: Int, take links: List<Link>) -> Site {
 test "a constraint that's within a millimeter of the real cause isn't blamed" {
   second = [(49, 145, 2), (94, 182, 2), (90, 169, 2), (77, 169, 2)]
   third = [(2, 156, 4), (42, 177, 2), (35, 176, 4), (46, 186, 4)]
-  check_causes(site_of(179, [
+  var site = site_of(179, [
     link_of((1, 0), 199, 103, 2, [(1, 170)], []),
     link_of((2, 1), 181, 107, 5, [(8, 177), (14, 193)], second),
     link_of((3, 0), 186, 61, 2, [(9, 161)], third),
-  ]))
+  ])
+
+  // This one touches its manhole, so its clearance is counted in its height.
+  edit first = site.links[2].obstacles[0]
+  first = Obstacle { ..first, top: first.top + 1, size: first.size + 2, clearance: 0 }
+  check_causes(site)
 }

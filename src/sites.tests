@@ -33,6 +33,7 @@ pub data Site {
   cover: Int,
   clearance: Int,
   step: Int,
+  shaft: Int = 0,
   crowns: Bool,
   plant_ground: Int,
   invert: Int,
@@ -47,11 +48,12 @@ pub table Kind | max_links: Int | max_obstacles: Int | across: Int | up: Int {
 }
 
 // `datum` is the lowest ground, which may be below zero.
-type Generator { rng: Rng, kind: Kind, datum: Int }
+type Generator { rng: Rng, kind: Kind, datum: Int = 0, shaft: Int = 0 }
 
 pub fn random_site(seed: u64, kind: Kind) -> Site {
-  var generator = Generator { rng: random.new(seed), kind, datum: 0 }
+  var generator = Generator { rng: random.new(seed), kind }
   generator.datum = generator.height(-50, 160)
+  generator.shaft = generator.height(0, 4)
   generator.site()
 }
 
@@ -75,6 +77,7 @@ fn Generator.site(edit self) -> Site {
     cover: links[0].cover,
     clearance: @height(0, 2),
     step: @height(0, 2),
+    shaft: @shaft,
     crowns: @between(0, 1) == 0,
     plant_ground: @ground(),
     invert: @datum + @height(-40, 20),
@@ -119,14 +122,15 @@ fn Generator.link(edit self, from: Int, gauges: [Gauge]) -> Link {
 fn Generator.obstacle(edit self, name: Str, length: Int) -> Obstacle {
   size = @height(1, 4)
   width = if @between(0, 2) == 0 { @height(1, 12) } else { size }
-  reach = width.ceil_div(2)
+  clearance = @height(0, 2)
+  reach = @shaft.ceil_div(2) + clearance + width.ceil_div(2)
   Obstacle {
     name,
     at: @between(reach, length - reach),
     top: @datum + @height(-25, 35),
     size,
     width,
-    clearance: @height(0, 2),
+    clearance,
     under: @between(0, 2 * @kind.max_obstacles) == 0,
     confirmed: true,  // It may be above the ground.
   }
@@ -167,5 +171,6 @@ pub fn Site.text(self) -> Text {
     if wall > 0 { text += " wall {wall}" }
   }
 
+  if @shaft > 0 { text += "\nshaft {@shaft}" }
   text
 }

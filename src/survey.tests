@@ -1,4 +1,4 @@
-import ./model { ground_along }
+import ./model { edges, ground_along, in_meters }
 import ./sites { Kind, Link, Obstacle, Site, random_site }
 import ./units { Slope }
 
@@ -184,6 +184,32 @@ test "a crossing is refused just if it's unconfirmed, and above the ground or ov
         expect mistake_in(text).starts_with("{opening(text, other)} is above the ground")
       } else {
         expect parse(text) == confirmed
+      }
+    }
+  }
+}
+
+test "a crossing is refused just if it's within its clearance of a shaft" (seed: u64) {
+  site = random_site(seed, each(Kind.tiny, :full_size))
+  (link, other) = pick_crossing(site, seed) else return
+  clearance = each(other.clearance, link.length)  // With the second, both ends are too near.
+  (radius, half) = ((site.shaft + 1) / 2, (other.width + 1) / 2)
+  nearest = radius + other.clearance + half
+  for distance in [half - 1, half, nearest - 1, nearest, link.length / 2] {
+    for at in [distance, link.length - distance] {
+      moved = Obstacle { ..other, at, clearance }
+      [near, far] = edges(moved)
+      text = survey_with(site, moved)
+      if near < 0 or far > link.length {
+        expect mistake_in(text).starts_with("{opening(text, other)} has to fit between")
+      } else if min(near, link.length - far) - radius < clearance {
+        manhole = if near - radius < clearance { link.from } else { link.to }
+        expect mistake_in(text)
+          == "{opening(text, other)} is too near 'M{manhole}': its edge has to be "
+            + "{in_meters(clearance)} from the shaft, and so {in_meters(radius + clearance)} from "
+            + "the manhole's center"
+      } else {
+        expect parse(text) succeeds
       }
     }
   }
