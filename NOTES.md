@@ -1,9 +1,7 @@
 # Notes
 
 ## Open questions
-- **How far should a manhole keep from a crossing?** The survey gives manholes no size, so it's not
-  checked. A pipe may pass well over a main just before a manhole, whose shaft and outlet then go
-  down right beside it, with no warning. A manhole's diameter would let that be refused.
+None.
 
 ## Rules that must always hold
 1. No pipe runs uphill. Each one falls, within the slopes that I permit.
@@ -16,6 +14,7 @@
 7. If the line arrives too low, the sheet says so, and names the constraint that forced it down.
 8. Every crossing can be seen on the sheet. Only another crossing that's no larger may overlap it.
 9. No crossing wholly above the ground, or more than 10 m below it, is accepted unless I confirmed it.
+10. No accepted survey has a crossing within its clearance of either of its pipe's shafts.
 
 ## Other rules
 - A pipe goes over or under a crossing, whichever lets it end higher. There's no limit on depth.
@@ -23,9 +22,10 @@
 - A trench depth reaches to the invert. The wall and any bedding are extra.
 - A drop goes in a manhole wherever the outlet has to start lower: at a junction, before a crossing
   or a dip, or above ground that's steeper than the pipe may be. The plant takes any spare height.
-- Lengths are on plan. Cover, clearance and a pipe's height are measured vertically.
-- A manhole is a point. A crossing has to fit between its pipe's two manholes, and is only checked
-  against that pipe. An odd width is taken as a millimeter more, so that its edges are whole.
+- Lengths are on plan. A pipe's cover, clearance and height are measured vertically.
+- A crossing has to fit within its pipe's length, and is only checked against that pipe. If it's too
+  near both shafts, the message names the upstream one.
+- An odd width, of a crossing or a shaft, is taken as a millimeter more, so that its edges are whole.
 - Cover and clearance have no defaults. A survey that needs one and doesn't give it is refused.
 - A number finer than a millimeter, or beyond 10 km, is refused. So is a pipe with no fall in whole
   millimeters between its permitted slopes, and a slope outside 1:1 to 1:1000000.

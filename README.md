@@ -38,7 +38,7 @@ them, and `at` is measured from its upstream manhole. Other lines can come in an
 |-|-|
 | `title WORDS` | The heading. Optional. |
 | `cover M` | The least soil over the outside of a pipe. |
-| `clearance M` | The least vertical gap between the outside of a pipe and what it crosses. |
+| `clearance M` | The least vertical gap between the outside of a pipe and what it crosses. It's also the least gap, on plan, between a shaft and a crossing. |
 | `step M` | The least drop through a manhole. It's 0 if left out. |
 | `shaft MM` | The outside width of every manhole, including the plant's. It's 0 if left out. It changes no length, level or drawing. |
 | `match crowns` | That a larger outlet's crown must be no higher than its inlets'. The default is `match inverts`. |
@@ -52,6 +52,11 @@ them, and `at` is measured from its upstream manhole. Other lines can come in an
 A crossing is refused if its top is more than 10 m below the ground at its `at`, or its underside is
 above that ground. For a real tunnel or overhead line, add `confirmed`, which lifts this check and
 does nothing else. A wrong `top` inside that range goes unnoticed, as a depth may on low-lying ground.
+
+A crossing is also refused if either edge is nearer, on plan, than its clearance to the shaft at
+either end of its pipe. That's so at any level, and even if it's `confirmed`. A shaft is centered on
+the pipe's end. Without `shaft` a manhole is a point, and only the two manholes of the crossing's own
+pipe are checked.
 
 ## What's proved
 The proofs start from the manholes, pipes and limits as they were read, and stop at the single
@@ -90,7 +95,8 @@ Whenever the tables' figures are worked out:
   stated, and is at least the clearance.
 
 ## What's only tested
-- Reading the survey, and putting its pipes in order. The order is also checked on every run.
+- Reading the survey, and putting its pipes in order. The order is also checked on every run, and
+  the type of a pipe rules out a crossing that's too near its shafts.
 - The report: that each pipe is in one run, and that each figure and sentence is right and in its
   place. That includes where the line would arrive without a crossing, what first forces it too low,
   and that no later pipe has a constraint that binds. It's compared with a model that tries every

@@ -242,3 +242,44 @@ test "a main that a deep manhole would be sunk onto is refused" with scenarios {
     """
   with_tool(() => check_refused(input, "line 9: 'Gas' is too near 'B': its edge has to be 0.300 "))
 }
+
+test "a crossing may be exactly its clearance from a shaft" with scenarios {
+  input = street + """
+    crossing Duct at 1 top 51.4 size 200
+    crossing Water at 58.7 top 48.9 size 300 width 400 clearance 0.5
+    shaft 1200
+    """
+  stdout = """
+    Sewer to Works
+
+    DRAINS BY GRAVITY: the pipe from A reaches Works at 50.040, 1.540 above the inlet at 48.500.
+
+    Run 1: A to Works
+
+    Manhole  Distance  Ground level  Invert in  Invert out  Drop  Trench depth in  Trench depth out
+    A           0.000        52.000          -      50.640     -                -             1.360
+    Works      60.000        51.400     50.040           -     -            1.360                 -
+
+    Pipe        Size (mm)  Length   Fall    Slope  Deepest trench
+    A to Works        150  60.000  0.600  1:100.0           1.360
+
+    Duct at 1.000, top 51.400: the sewer passes under it, 0.409 clear (needs 0.300).
+    Water at 58.700, top 48.900: the sewer passes over it, 1.141 clear (needs 0.500).
+
+    """
+  with_tool(() => {
+    expect run_command("-", input: input) == CommandResult { exit_code: 0, stdout }
+    expect run_command("- --svg -", input: input)
+      == run_command("- --svg -", input: input.trim_suffix("shaft 1200"))
+  })
+}
+
+test "a crossing that's any nearer to a shaft is refused, even if confirmed" with scenarios {
+  input = street + """
+    crossing Water at 58.7 top 48.9 size 300 width 400 clearance 0.5 confirmed
+    shaft 1201
+    """
+  message = "line 7: 'Water' is too near 'Works': its edge has to be 0.500 from the shaft, and so "
+    + "1.101 from the manhole's center\n"
+  with_tool(() => check_refused(input, message))
+}

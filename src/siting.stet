@@ -1,5 +1,18 @@
 // Where a survey may put a crossing.
-import ./network { Crossing, GroundPoint, Pipe }
+import ./network { Crossing, GroundPoint, Manhole, Pipe }
+
+// The manhole whose shaft is within a crossing's clearance, on plan. If both are, the upstream one.
+pub fn crowded_manhole(pipe: Pipe, crossing: Crossing) -> Manhole? {
+  room = room_at_manhole(pipe, crossing)
+  if crossing.near_edge < room { return pipe.from }
+  if pipe.length - crossing.far_edge < room { return pipe.to }
+  none
+}
+
+// How far a crossing's edge has to be from a manhole's center.
+pub fn room_at_manhole(pipe: Pipe, crossing: Crossing) -> Int {
+  pipe.shaft_radius + crossing.clearance
+}
 
 pub const max_depth = 10_000
 

@@ -172,6 +172,14 @@ fn Survey.add_crossing(edit self, edit statement: Statement) {
     must_pass_under: statement.has_flag("under"),
   }
 
+  if siting.crowded_manhole(pipe, crossing) is some(manhole) {
+    room = siting.room_at_manhole(pipe, crossing)
+    fail statement.mistake(
+      "'{name}' is too near '{manhole.name}': its edge has to be {meters(crossing.clearance)} from "
+        + "the shaft, and so {meters(room)} from the manhole's center"
+    )
+  }
+
   pipe.crossings.insert(pipe.crossings.partition_point(other => other.at() <= at), crossing)
   if not statement.has_flag("confirmed") {
     @unconfirmed.push(Unconfirmed { line: statement.line, pipe: @pipes.size - 1, crossing })
