@@ -104,8 +104,10 @@ Whenever the tables' figures are worked out:
   examples.
 - The sheet, which is read back and measured on generated sewers, both tiny and full-size: its tables
   and verdicts, that things are drawn and ringed where they belong, that no texts overlap, and that
-  nothing is painted over a crossing except another that's no larger. No test renders it, so colors
-  aren't checked, and the widths of text are checked only against samples of a few alphabets.
+  nothing is painted over a crossing except another that's no larger. The widths of text are checked
+  only against samples of a few alphabets.
+- That each crossing, pipe, manhole, ring and text has a fill or an outline that stands out from the
+  fills behind it. The colors are worked out from the sheet's styles, as no test renders it.
 - That the sheet is never saved over a survey.
 - The exit codes, and that the rest of the program finishes without a crash, on surveys of up to
   10,000 pipes.

@@ -8,7 +8,7 @@ import ./sites { Site }
 import ./survey
 
 // An ellipse's points are two corners of the box around it, and a text's is its anchor.
-pub data Shape { style: Text, points: List<Point>, text: Text? }
+pub data Shape { element: Text, style: Text, points: List<Point>, text: Text? }
 
 // A panel's shapes are in the order that they're painted, and placed on the whole sheet. `route` is
 // the manholes of its run, as far as its own last one, and its own begin at `first`.
@@ -29,10 +29,16 @@ pub fn draw_site(site: Site) -> (Model, Page) {
   (expected, page)
 }
 
-fn read_page(svg: Str, expected: Model) -> Page {
+// The shapes at the top of the sheet, and then those of each panel.
+pub fn read_parts(svg: Str) -> List<List<Shape>> {
   groups = svg.split_text("<g transform='translate(").list()
-  drawings = groups[1..].map(group => {
-    shapes = read_shapes(group, read_point(group.cut(')').0, ' '))
+  [read_shapes(groups[0], Point { x: 0.0, y: 0.0 })]
+    + groups[1..].map(group => read_shapes(group, read_point(group.cut(')').0, ' ')))
+}
+
+fn read_page(svg: Str, expected: Model) -> Page {
+  parts = read_parts(svg)
+  drawings = parts[1..].map(shapes => {
     title = texts_of(shapes, "heading")[0].words().list()
     names = texts_of(shapes, "name ink centered").map(name => manhole_number(name))
     route = expected.route(manhole_number(title[2]), names[names.size - 1])
@@ -41,7 +47,7 @@ fn read_page(svg: Str, expected: Model) -> Page {
 
   Page {
     size: Point { x: number(svg, "width"), y: number(svg, "height") },
-    top: read_shapes(groups[0], Point { x: 0.0, y: 0.0 }),
+    top: parts[0],
     drawings,
   }
 }
@@ -51,6 +57,7 @@ fn read_shapes(svg: Str, corner: Point) -> List<Shape> {
     .filter(line => line.contains(" class=") and not line.contains("'paper'"))
     .map(line => {
       Shape {
+        element: line[1..].cut(' ').0,
         style: attribute(line, "class"),
         points: read_points(line)
           .map(point => Point { x: corner.x + point.x, y: corner.y + point.y }),

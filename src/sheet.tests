@@ -1,4 +1,5 @@
 import ./model { Model, manhole_labels, pipe_labels }
+import ./paint { unseen_styles }
 import ./report
 import ./shapes { Drawing, Shape, draw_site, texts_of }
 import ./sites { Kind, random_site }
@@ -132,4 +133,67 @@ test "the sheet has every word of the report's verdicts, in red if too low" (see
   too_low = expected.last_manholes().filter(from => expected.is_too_low(from))
   expect texts_of(page.top, "heading bad").sorted()
     == too_low.map(from => expected.headline(from)).sorted()
+}
+
+test "a gas main that the sewer passes under is painted so that it shows" {
+  sheet = sheet_of("""
+    cover 1.2
+    clearance 0.3
+    size 150 flattest 1:100 steepest 1:15 wall 10
+    manhole A ground 52
+    plant Works ground 51.4 invert 48.5
+    pipe A Works length 60 size 150
+      crossing Gas at 30 top 50.5 size 180
+    """)
+  expect unseen_styles(sheet) == []
+}
+
+test "every crossing, pipe, manhole, ring and text stands out from what's behind it" (seed: u64) {
+  expect unseen_styles(sheet_of(random_site(seed, each(Kind.all)).text())) == []
+}
+
+// This has every kind of shape that has to show.
+fn low_sheet() -> Text { sheet_of(mill_lane.replace("invert 48.20", "invert 48.60")) }
+
+fn restyled(sheet: Str, class: Str, settings: Str) -> Text {
+  sheet.replace("</style>", ".{class} \{ {settings} }\n</style>")
+}
+
+fn is_unseen(sheet: Str, class: Str) -> Bool {
+  unseen_styles(sheet).any(style => style.words().has(class))
+}
+
+test "a style that leaves something unpainted is caught" {
+  sheet = low_sheet()
+  expect unseen_styles(sheet) == []
+  settings = each(
+    "fill: none; stroke: none",
+    "fill: transparent; stroke-width: 0",
+    "fill-opacity: 0; stroke-opacity: 0",
+    "fill: #0000; stroke-dasharray: 0 9",
+    "opacity: 0.05",
+  )
+  for class in [
+    "crossing", "pipe", "branch", "manhole", "blame", "ink", "service", "water", "bad",
+  ] {
+    expect is_unseen(restyled(sheet, class, settings), class)
+  }
+
+  expect is_unseen(restyled(sheet, "small", "font-size: 0"), "small")
+}
+
+test "a style that gives something the color of what's behind it, or nearly, is caught" {
+  (class, behind) = each(
+    ("crossing", "soil"),
+    ("pipe", "soil"),
+    ("manhole", "soil"),
+    ("blame", "soil"),
+    ("branch", "manhole"),
+    ("service", "paper"),
+    ("muted", "stripe"),
+    ("bad", "bad-box"),
+  )
+  sheet = restyled(low_sheet(), class, "fill: teal; stroke: teal")
+  expect not is_unseen(sheet, class)
+  expect is_unseen(restyled(sheet, behind, "fill: {each("#008080", "#088")}"), class)
 }
