@@ -193,7 +193,7 @@ test "a style that gives something the color of what's behind it, or nearly, is 
     ("muted", "stripe"),
     ("bad", "bad-box"),
   )
-  sheet = restyled(low_sheet(), class, "fill: teal; stroke: teal")
+  sheet = restyled(low_sheet(), class, "fill: magenta; stroke: magenta")
   expect not is_unseen(sheet, class)
-  expect is_unseen(restyled(sheet, behind, "fill: {each("#008080", "#088")}"), class)
+  expect is_unseen(restyled(sheet, behind, "fill: {each("#f0f", "#f708f7")}"), class)
 }
