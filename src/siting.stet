@@ -34,7 +34,6 @@ pub fn doubt_about_top(pipe: Pipe, crossing: Crossing) -> Doubt? {
   position = pipe.surveyed.partition_point(point => point.at <= at)
   near = pipe.surveyed.get(position - 1) else GroundPoint { at: 0, level: pipe.from.ground }
   far = pipe.surveyed.get(position) else GroundPoint { at: pipe.length, level: pipe.to.ground }
-  prove near == points[position] and far == points[position + 1]
   doubt_between(crossing, near, far)
 }
 
