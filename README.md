@@ -29,10 +29,9 @@ plant, 1 if it's too low, 2 for a mistake in the survey or the command, and 3 if
       crossing "Gas main" at 12 top 50.3 size 180
 
 `size`, `wall`, `width` and `shaft` are in whole millimeters. Other numbers are in meters, to three
-decimals.
-A word that starts with `#` begins a comment. Put a name in quotes if it has spaces or starts with
-`#`, and likewise a title such as `"Phase #2"`. `ground` and `crossing` belong to the pipe above
-them, and `at` is measured from its upstream manhole. Other lines can come in any order.
+decimals. A word that starts with `#` begins a comment. Put a name in quotes if it has spaces or
+starts with `#`, and likewise a title such as `"Phase #2"`. `ground` and `crossing` belong to the
+pipe above them, and `at` is measured from its upstream manhole. Other lines can come in any order.
 
 | Line | What it gives |
 |-|-|
@@ -51,12 +50,13 @@ them, and `at` is measured from its upstream manhole. Other lines can come in an
 
 A crossing is refused if its top is more than 10 m below the ground at its `at`, or its underside is
 above that ground. For a real tunnel or overhead line, add `confirmed`, which lifts this check and
-does nothing else. A wrong `top` inside that range goes unnoticed, as a depth may on low-lying ground.
+does nothing else. A wrong `top` inside that range goes unnoticed, as a depth may on low-lying
+ground.
 
 A crossing is also refused if either edge is nearer, on plan, than its clearance to the shaft at
 either end of its pipe. That's so at any level, and even if it's `confirmed`. A shaft is centered on
-the pipe's end. Without `shaft` a manhole is a point, and only the two manholes of the crossing's own
-pipe are checked.
+the pipe's end. Without `shaft` a manhole is a point, and only the two manholes of the crossing's
+own pipe are checked.
 
 ## What's proved
 The proofs start from the manholes, pipes and limits as they were read, and stop at the single
@@ -72,7 +72,8 @@ Every network gets levels, with no crash or endless loop, and they keep these ru
   for the plant, all others are too. Given its end, no pipe could start higher.
 
 Whenever a crossing's `top` is checked, it passes exactly when it's within range of the unrounded
-ground. That each unconfirmed crossing gets the check, with all of its pipe's ground, is only tested.
+ground. That each unconfirmed crossing gets the check, with all of its pipe's ground in order, is
+only tested.
 
 Whenever the verdicts are worked out:
 - Each pipe that ends at the plant has one, and no other pipe has any. It's counted as too low
@@ -95,8 +96,9 @@ Whenever the tables' figures are worked out:
   stated, and is at least the clearance.
 
 ## What's only tested
-- Reading the survey, and putting its pipes in order. The order is also checked on every run, and
-  the type of a pipe rules out a crossing that's too near its shafts.
+- Reading the survey, and putting its pipes in order. The order is also checked on every run.
+- Which crossings are refused as too near a shaft, and the message. The type of a pipe also rules out
+  any that's too near its shafts, as they were read.
 - The report: that each pipe is in one run, and that each figure and sentence is right and in its
   place. That includes where the line would arrive without a crossing, what first forces it too low,
   and that no later pipe has a constraint that binds. It's compared with a model that tries every
