@@ -1,20 +1,26 @@
 # Notes
 
 ## Open questions
-None.
+- Should the drains to pump, or the constraint after "Even with no drains", be ringed too? They
+  aren't, since the drawing is the one with every drain, where they may not be what holds it down.
+- Should two drains with one name be refused? They're accepted, as crossings are, but then "pump the
+  drain from House" doesn't say which.
 
 ## Rules that must always hold
 1. No pipe runs uphill. Each one falls, within the slopes that I permit.
-2. No manhole's outlet is higher than any of its inlets.
+2. No manhole's outlet is higher than any of its inlets, including the drains into it.
 3. Every pipe stays buried under my cover, all along its length.
 4. Every pipe misses the cables and mains that it crosses, by my clearance.
-5. No pipe is deeper than my limits make it, so I'm never told that the line is too low when some
-   other set of levels would have reached the plant.
+5. No pipe is deeper than my limits and drains make it, so I'm never told that the line is too low
+   when some other set of levels would have reached the plant.
 6. The printed levels, falls, drops and depths agree exactly, to the millimeter.
 7. If the line arrives too low, the sheet says so, and names the constraint that forced it down.
 8. Every crossing can be seen on the sheet. Only another crossing that's no larger may overlap it.
 9. No crossing wholly above the ground, or more than 10 m below it, is accepted unless I confirmed it.
 10. No accepted survey has a crossing within its clearance of either of its pipe's shafts.
+11. Every drain can fall into the sewer.
+12. Without the drains that I'm told to pump, the line reaches the plant. With any one of them put
+    back, it doesn't.
 
 ## Other rules
 - A pipe goes over or under a crossing, whichever lets it end higher. There's no limit on depth.
@@ -25,7 +31,10 @@ None.
 - Lengths are on plan. A pipe's cover, clearance and height are measured vertically.
 - A crossing has to fit within its pipe's length, and is only checked against that pipe. If it's too
   near both shafts, the message names the upstream one.
-- An odd width, of a crossing or a shaft, is taken as a millimeter more, so that its edges are whole.
+- An odd width, of a crossing, a drain or a shaft, is taken as a millimeter more, so that its edges
+  are whole.
+- A drain that overlaps a crossing on plan is refused, even if the clearance is 0. Drains aren't
+  checked against each other. A drain's `length`, like a pipe's, can't be 0.
 - Cover and clearance have no defaults. A survey that needs one and doesn't give it is refused.
 - A number finer than a millimeter, or beyond 10 km, is refused. So is a pipe with no fall in whole
   millimeters between its permitted slopes, and a slope outside 1:1 to 1:1000000.
@@ -36,8 +45,8 @@ None.
   last one that binds, and only one if several tie. The place is given along its pipe, as in the
   survey, while a table's distances are along the run.
 - If that involves a crossing, the sheet also names and rings whatever else first made the line too
-  low. That's the cover, if it's too low with no crossings. Otherwise it's the crossing that takes it
-  below the inlet when they're put back one by one, working downstream.
+  low. That's the cover or a drain, if it's too low with no crossings. Otherwise it's the crossing
+  that takes it below the inlet when they're put back one by one, working downstream.
 - When a pipe is squeezed over one crossing and under something else, those two are named. A third
   constraint that only closes a slot of under a millimeter between them is a tie, so it's named only
   if it's what first makes the line too low.
@@ -46,6 +55,8 @@ None.
 - Manholes and small crossings are drawn larger than life, so a crossing near a manhole is drawn in
   front of it. Crossings that are close together are drawn where they belong, so they may overlap,
   but each has its own label and note.
+- Drains are drawn larger than life too, behind any crossing. Where a run is drawn in parts, each part
+  has its own notes, and an `into` drain is in the part that has its manhole's outlet.
 - A printed slope is rounded to a tenth, a gap is rounded down, and a deepest trench is rounded up.
 - The sheet is still saved when the line is too low. It's never saved over a survey, as it only
   replaces a file that's empty or starts with a tag, as SVG does.
