@@ -85,7 +85,7 @@ pub spec fn runs_flat(
   next = network.pipes[first].next else return false
   outlet = network.pipes[next]
   fall = outlet.size.flattest.least_fall(outlet.length)
-  step = network.least_drop(network.pipes[first], outlet)
+  step = outlet.least_drop(network.pipes[first].size.bore)
   laid[next].start == laid[first].end - step
     and laid[next].end == laid[next].start - fall
     and runs_flat(network, laid, next, last, falls - fall, drops - step)
@@ -290,7 +290,7 @@ pub fn arrival_without(
 
 // The highest start that one of its inlets allows an outlet.
 fn ceiling_from(network: Network, laid: [Levels], inlet: Int, outlet: Int) -> Int {
-  laid[inlet].end - network.least_drop(network.pipes[inlet], network.pipes[outlet])
+  laid[inlet].end - network.pipes[outlet].least_drop(network.pipes[inlet].size.bore)
 }
 
 // A panic that each caller has to prove it never reaches.

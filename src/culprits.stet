@@ -66,6 +66,6 @@ fn with_first_crossings(network: Network, line: [Int], count: Int) -> Network {
     left -= pipe.crossings.size
   }
 
-  Network.join(pipes, network.plant, network.plant_invert, "", network.step, network.matches_crowns)
+  Network.join(pipes, network.plant, network.plant_invert, "")
     else panic("a line has all of its pipes, in order")
 }

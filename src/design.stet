@@ -32,7 +32,7 @@ pub fn lay_all(network: Network) -> List<Levels> {
     invariant every inlet in 0..at {
       if network.pipes[inlet].next is some(outlet) {
         ceilings[outlet]
-          <= laid[inlet].end - network.least_drop(network.pipes[inlet], network.pipes[outlet])
+          <= laid[inlet].end - network.pipes[outlet].least_drop(network.pipes[inlet].size.bore)
       }
     }
 
@@ -40,7 +40,7 @@ pub fn lay_all(network: Network) -> List<Levels> {
       ceilings[outlet] == max_millimeters or any inlet in 0..at {
         network.pipes[inlet].next == outlet
           and ceilings[outlet]
-            == laid[inlet].end - network.least_drop(network.pipes[inlet], network.pipes[outlet])
+            == laid[inlet].end - network.pipes[outlet].least_drop(network.pipes[inlet].size.bore)
       }
     }
 
@@ -48,7 +48,7 @@ pub fn lay_all(network: Network) -> List<Levels> {
     laid.push(levels)
     if pipe.next is some(next) {
       ceilings[next] =
-        min(ceilings[next], levels.end - network.least_drop(pipe, network.pipes[next]))
+        min(ceilings[next], levels.end - network.pipes[next].least_drop(pipe.size.bore))
     }
   }
 

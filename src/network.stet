@@ -31,6 +31,8 @@ pub data Pipe {
   size: PipeSize,
   cover: Distance,                   // the least soil over the outside of the pipe
   shaft_radius: Distance = 0,        // how far each manhole's shaft reaches along the pipe
+  step: Distance = 0,                // the least drop to it from the inlets of `from`
+  matches_crowns: Bool = false,      // whether its crown has to be as low as theirs
   surveyed: List<GroundPoint> = [],  // the ground between the manholes, from upstream
   crossings: List<Crossing> = [],
   next: Size? = none,  // the pipe that leaves `to`, or none if that's the plant
@@ -59,13 +61,16 @@ pub fn Pipe.ground(self) -> List<GroundPoint> {
 // The height of the outside top of the pipe above its invert.
 pub fn Pipe.height(self) -> Int { @size.bore + @size.wall }
 
+// How far the invert has to drop to this pipe from an inlet of its upstream manhole.
+pub fn Pipe.least_drop(self, inlet_bore: Length) -> Int {
+  if @matches_crowns { max(@step, @size.bore - inlet_bore) } else { @step }
+}
+
 pub type Network {
   pub title: Text,
   pub readonly pipes: List<Pipe>,  // each one before the pipe that it drains into
   pub readonly plant: Manhole,
-  pub plant_invert: Level,   // the lowest level at which a pipe may arrive
-  pub step: Distance,        // the least drop from a manhole's inlets to its outlet
-  pub matches_crowns: Bool,  // whether a larger outlet's crown has to be as low as its inlets'
+  pub plant_invert: Level,  // the lowest level at which a pipe may arrive
 }
   where every at, pipe in pipes {
     if pipe.next is some(next) { at < next < pipes.size }
@@ -95,14 +100,7 @@ pub spec fn is_in_drainage_order(pipes: [Pipe], plant: Manhole) -> Bool {
 }
 
 // Joins pipes at their manholes, whatever `next` they came with.
-pub fn Network.join(
-  pipes: [Pipe],
-  plant: Manhole,
-  plant_invert: Level,
-  title: Str,
-  step: Distance,
-  matches_crowns: Bool,
-) -> Network? {
+pub fn Network.join(pipes: [Pipe], plant: Manhole, plant_invert: Level, title: Str) -> Network? {
   claim (result is not none)
     == (has_single_outlets(pipes, plant) and is_in_drainage_order(pipes, plant))
   claim if result is some(network) {
@@ -111,11 +109,7 @@ pub fn Network.join(
       and every at, pipe in network.pipes { pipe == Pipe { ..pipes[at], next: pipe.next } }
   }
 
-  claim if result is some(network) {
-    network.plant_invert == plant_invert
-      and network.step == step
-      and network.matches_crowns == matches_crowns
-  }
+  claim if result is some(network) { network.plant_invert == plant_invert }
 
   var outlets = Map<Text, Size>()
   for at, pipe in pipes {
@@ -152,12 +146,7 @@ pub fn Network.join(
     linked.push(Pipe { ..pipe, next })
   }
 
-  Network { title, pipes: linked, plant, plant_invert, step, matches_crowns }
-}
-
-// How far the invert has to drop from one pipe to the next.
-pub fn Network.least_drop(self, inlet: Pipe, outlet: Pipe) -> Int {
-  if @matches_crowns { max(@step, outlet.size.bore - inlet.size.bore) } else { @step }
+  Network { title, pipes: linked, plant, plant_invert }
 }
 
 pub spec fn lists_inlets(network: Network, inlets: [List<Int>]) -> Bool {

@@ -10,7 +10,7 @@ fn links_of(route: Str) -> List<Size?>? {
     pipe
   })
 
-  network = try Network.join(pipes, Manhole { name: "P", ground: 0 }, 0, "", 0, false)
+  network = try Network.join(pipes, Manhole { name: "P", ground: 0 }, 0, "")
   network.pipes.map(pipe => pipe.next)
 }
 

@@ -20,8 +20,8 @@ pub proof fn no_outlet_is_above_an_inlet(network: Network, inlet: Size, outlet: 
   require inlet < network.pipes.size and outlet < network.pipes.size
   require network.pipes[inlet].to.name == network.pipes[outlet].from.name
   claim lay_all(network)[outlet].start <= lay_all(network)[inlet].end
-  claim lay_all(network)[outlet].start <= lay_all(network)[inlet].end - network.step
-  claim if network.matches_crowns {
+  claim lay_all(network)[outlet].start <= lay_all(network)[inlet].end - network.pipes[outlet].step
+  claim if network.pipes[outlet].matches_crowns {
     lay_all(network)[outlet].start + network.pipes[outlet].size.bore
       <= lay_all(network)[inlet].end + network.pipes[inlet].size.bore
   }

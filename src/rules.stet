@@ -59,17 +59,17 @@ pub spec fn is_acceptable(pipe: Pipe, start: Int, end: Int) -> Bool {
   has_permitted_slope(pipe, start, end) and is_clear(pipe, start, end)
 }
 
-// Whether a pipe that starts at `start` is low enough to follow one that ends at `end`.
-pub spec fn can_follow(network: Network, inlet: Pipe, end: Int, outlet: Pipe, start: Int) -> Bool {
-  start <= end - network.step
-    and (not network.matches_crowns or start + outlet.size.bore <= end + inlet.size.bore)
+// Whether a pipe that starts at `start` is low enough to follow an inlet that ends at `end`.
+pub spec fn can_follow(inlet_bore: Int, end: Int, outlet: Pipe, start: Int) -> Bool {
+  start <= end - outlet.step
+    and (not outlet.matches_crowns or start + outlet.size.bore <= end + inlet_bore)
 }
 
 // Whether pipe `at` could start at `start`, given where the pipes before it are laid.
 pub spec fn is_under_inlets(network: Network, laid: [Levels], at: Int, start: Int) -> Bool {
   0 <= at < network.pipes.size and at <= laid.size and every inlet in 0..at {
     if network.pipes[inlet].next == at {
-      can_follow(network, network.pipes[inlet], laid[inlet].end, network.pipes[at], start)
+      can_follow(network.pipes[inlet].size.bore, laid[inlet].end, network.pipes[at], start)
     }
   }
 }

@@ -43,8 +43,10 @@ pub fn network_of(pipes: [Pipe], step: Distance = 0, matches_crowns: Bool = fals
   for at, edit pipe in named {
     pipe.from.name = "M{at}"
     pipe.to.name = if pipe.next is some(next) { "M{next}" } else { "Works" }
+    pipe.step = step
+    pipe.matches_crowns = matches_crowns
   }
 
-  Network.join(named, named[named.size - 1].to, 7000, "Sample", step, matches_crowns)
+  Network.join(named, named[named.size - 1].to, 7000, "Sample")
     else panic("the sample's pipes don't meet")
 }

@@ -224,8 +224,7 @@ fn check_causes(site: Site) {
     }
 
     plant = Manhole { ..network.plant, ground: 999 }
-    bare = Network.join(pipes, plant, 999, "", network.step, network.matches_crowns)
-      else panic("the same pipes were joined before")
+    bare = Network.join(pipes, plant, 999, "") else panic("the same pipes were joined before")
     expect design.lay_all(bare)[arrival.pipe].end == arrival.level
   }
 }

@@ -120,8 +120,9 @@ fn Survey.add_pipe(edit self, edit statement: Statement) {
 
   cover = own_or_default(edit statement, "cover", @cover)
   shaft_radius = (@shaft else 0).ceil_div(2)
+  (step, matches_crowns) = (@step else 0, @matches_crowns else false)
   @outlets[from.name] = @pipes.size
-  @pipes.push(Pipe { from, to, length, size, cover, shaft_radius })
+  @pipes.push(Pipe { from, to, length, size, cover, shaft_radius, step, matches_crowns })
 }
 
 fn Survey.read_manhole(self, edit statement: Statement) -> Manhole {
@@ -219,8 +220,6 @@ fn Survey.network(self) -> Network {
     @manholes[plant.name],
     plant.invert,
     @title else "Sewer to {plant.name}",
-    @step else 0,
-    @matches_crowns else false,
   ) else panic("each manhole has one outlet, and the pipes are in order")
 }
 

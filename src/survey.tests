@@ -23,7 +23,7 @@ fn mistake_in(text: Str) -> Text {
 test "a survey's settings and pipes are read" {
   network = parse("{base}{last_pipe} cover 0.9\ntitle Mill Lane\nstep 0.02\nmatch crowns")
   expect network.title == "Mill Lane" and network.plant_invert == 7000
-  expect network.step == 20 and network.matches_crowns
+  expect network.pipes.all(pipe => pipe.step == 20 and pipe.matches_crowns)
   expect network.pipes[0] == Pipe {
     from: Manhole { name: "A", ground: 10_500 },
     to: Manhole { name: "B", ground: 10_000 },
@@ -35,6 +35,8 @@ test "a survey's settings and pipes are read" {
       steepest: Slope { fall: 5000, run: 100_000 },
     },
     cover: 1000,
+    step: 20,
+    matches_crowns: true,
     next: 1,
   }
 
@@ -44,7 +46,8 @@ test "a survey's settings and pipes are read" {
 test "pipes are put in the order that they drain, wherever they're written" {
   network = parse("{last_pipe}\npipe C A length 9 size 200\n{base}manhole C ground 11")
   expect network.pipes.map(pipe => pipe.from.name).join(" ") == "C A B"
-  expect network.title == "Sewer to Works" and network.step == 0 and not network.matches_crowns
+  expect network.title == "Sewer to Works"
+  expect network.pipes.all(pipe => pipe.step == 0 and not pipe.matches_crowns)
 }
 
 test "ground and crossings belong to the pipe above them, and are sorted along it" {
