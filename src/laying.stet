@@ -1,6 +1,8 @@
 // Finds the shallowest levels for one pipe.
-import ./network { Crossing, GroundPoint, Levels, Pipe }
-import ./rules { is_above, is_acceptable, is_below, is_clear, is_covered, misses }
+import ./network { Crossing, Drain, GroundPoint, Levels, Pipe }
+import ./rules {
+  is_above, is_acceptable, is_below, is_clear, is_covered, misses, picks_up, picks_up_all,
+}
 import ./units { Distance, max_millimeters }
 
 // These show that the arithmetic can't overflow. No pipe takes a line down by more than the first,
@@ -27,20 +29,39 @@ pub fn lay(pipe: Pipe, ceiling: Int) -> Levels {
   greatest_fall = pipe.size.steepest.greatest_fall(pipe.length)
   top = min(ceiling, pipe.from.ground - pipe.cover - pipe.height())
 
-  var best = highest_with_fall(pipe, top, least_fall)
+  var best = highest_with_fall(pipe, top_under_drains(pipe, top, least_fall), least_fall)
   for fall in least_fall + 1..greatest_fall + 1 {
     invariant every start: Int, end: Int {
-      if start <= top and least_fall <= start - end < fall and is_clear(pipe, start, end) {
+      if start <= top
+          and least_fall <= start - end < fall
+          and is_clear(pipe, start, end)
+          and picks_up_all(pipe, start, end) {
         end < best.end or (end == best.end and start <= best.start)
       }
     }
 
-    if top - fall < best.end { break }  // This fall and all greater ones would end lower.
-    levels = highest_with_fall(pipe, top, fall)
+    highest = top_under_drains(pipe, top, fall)
+    if highest - fall < best.end { break }  // This fall and all greater ones would end lower.
+    levels = highest_with_fall(pipe, highest, fall)
     if levels.end >= best.end { best = levels }
   }
 
   best
+}
+
+// Lowers a pipe with this fall from `top` until all its drains can fall in, and returns its start.
+fn top_under_drains(pipe: Pipe, top: Int, fall: Distance) -> Int {
+  claim min(top, -3 * max_millimeters) <= result <= top
+  claim every start: Int, end: Int {
+    if start <= top and start - end == fall { picks_up_all(pipe, start, end) == (start <= result) }
+  }
+
+  var start = top
+  for drain in pipe.drains {
+    start = min(start, highest_start_under_drain(pipe, fall, drain))
+  }
+
+  start
 }
 
 // Lowers a pipe with this fall from `top` until nothing is in its way.
@@ -102,6 +123,15 @@ pub fn lowest_start_over_crossing(pipe: Pipe, fall: Distance, crossing: Crossing
 
 pub fn highest_start_under_ground(pipe: Pipe, fall: Distance, point: GroundPoint) -> Int {
   highest_start_below(pipe, fall, point.at, point.level - pipe.cover)
+}
+
+pub fn highest_start_under_drain(pipe: Pipe, fall: Distance, drain: Drain) -> Int {
+  claim every start: Int {
+    picks_up(pipe, start, start - fall, drain) == (start <= result)
+  }
+
+  at = drain.at else return drain.arrival - pipe.least_drop(drain.bore)
+  drain.arrival - pipe.size.bore + fall * at / pipe.length
 }
 
 // The highest start that keeps the outside top of the pipe at or below `level`, at distance `at`.

@@ -1,5 +1,5 @@
 import ./network { PipeSize }
-import ./samples { main_at, pipe_between, pipe_crossing }
+import ./samples { drain_at, main_at, pipe_between, pipe_crossing }
 
 const no_ceiling = 99_000
 
@@ -57,4 +57,27 @@ test "going under one main can force a pipe under another, in either order" {
 test "a pipe steepens to pass over one main and under the next" {
   pipe = pipe_crossing([main_at(9900, 8000), main_at(40_100, 8400)])
   expect lay(pipe, no_ceiling) == Levels { start: 8500, end: 7500 }
+}
+
+test "a drain keeps the unrounded crown down, whatever the wall" {
+  pipe = Pipe { ..pipe_between(10_000, 10_000), drains: [drain_at(20_099, 8000)] }
+  walled = Pipe { ..pipe, size: PipeSize { ..pipe.size, wall: each(0, 30) } }
+  expect lay(walled, no_ceiling) == Levels { start: 8001, end: 7500 }
+}
+
+test "under falling ground, a drain lowers only the start" {
+  pipe = Pipe { ..pipe_between(10_000, 8000), drains: [drain_at(25_000, 7500)] }
+  expect lay(pipe, no_ceiling) == Levels { start: 7800, end: 6800 }
+}
+
+test "a drain into the manhole is an inlet, so the step and the crowns apply" {
+  pipe = Pipe { ..pipe_between(10_000, 10_000), drains: [drain_at(none, 8000)] }
+  expect lay(pipe, no_ceiling).start == 8000
+  expect lay(Pipe { ..pipe, step: 20 }, no_ceiling).start == 7980
+  expect lay(Pipe { ..pipe, step: 20, matches_crowns: true }, no_ceiling).start == 7900
+}
+
+test "a drain can force a pipe under a main" {
+  pipe = Pipe { ..pipe_crossing([main_at(20_000, 8299)]), drains: [drain_at(none, 8799)] }
+  expect lay(pipe, no_ceiling) == Levels { start: 7798, end: 7298 }
 }

@@ -1,5 +1,5 @@
 // What the engineer gives: manholes, pipes and her limits. Nothing here has been designed yet.
-import ./units { Distance, Length, Level, Slope }
+import ./units { Distance, Length, Level, Slope, max_millimeters }
 
 pub data Manhole { name: Text, ground: Level }
 
@@ -24,6 +24,21 @@ pub fn Crossing.at(self) -> Int { (@near_edge + @far_edge) / 2 }
 
 pub fn Crossing.bottom(self) -> Int { @top - @height }
 
+// A drain starts at a Level, and falls by no more than its Length.
+pub type DrainLevel = Int where -2 * max_millimeters <= it <= max_millimeters
+
+// A house's drain or an old sewer, which a pipe has to pick up.
+pub data Drain {
+  name: Text,
+  line: Int,            // of the survey, which gives the order that they were written in
+  at: Distance?,        // none if it goes into the pipe's upstream manhole
+  arrival: DrainLevel,  // of its invert, where it joins
+  bore: Length,
+}
+
+// How far along its pipe it joins.
+pub fn Drain.distance(self) -> Distance { @at else 0 }
+
 pub data Pipe {
   from: Manhole,
   to: Manhole,
@@ -35,10 +50,12 @@ pub data Pipe {
   matches_crowns: Bool = false,      // whether its crown has to be as low as theirs
   surveyed: List<GroundPoint> = [],  // the ground between the manholes, from upstream
   crossings: List<Crossing> = [],
+  drains: List<Drain> = [],
   next: Size? = none,  // the pipe that leaves `to`, or none if that's the plant
 }
   where size.flattest.least_fall(length) <= size.steepest.greatest_fall(length),
     every point in surveyed { point.at <= length },
+    every drain in drains { drain.distance() <= length },
     // A shaft may be sunk to any depth, so crossings keep their clearance from it on plan.
     every crossing in crossings {
       shaft_radius <= crossing.near_edge - crossing.clearance

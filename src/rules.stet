@@ -2,7 +2,7 @@
 //
 // Between its manholes a pipe's level isn't a whole number of millimeters, so both sides of each
 // comparison are multiplied by the pipe's length, and nothing is rounded.
-import ./network { Crossing, GroundPoint, Levels, Network, Pipe }
+import ./network { Crossing, Drain, GroundPoint, Levels, Network, Pipe }
 
 // The invert's level at distance `at`, times the pipe's length.
 pub spec fn scaled_invert(pipe: Pipe, start: Int, end: Int, at: Int) -> Int {
@@ -55,8 +55,23 @@ pub spec fn is_clear(pipe: Pipe, start: Int, end: Int) -> Bool {
     and every crossing in pipe.crossings { misses(pipe, start, end, crossing) }
 }
 
+// Along a pipe, a drain has to arrive at or above the crown. At a manhole, it's one more inlet.
+pub spec fn picks_up(pipe: Pipe, start: Int, end: Int, drain: Drain) -> Bool {
+  if drain.at is some(at) {
+    scaled_invert(pipe, start, end, at) <= (drain.arrival - pipe.size.bore) * pipe.length
+  } else {
+    can_follow(drain.bore, drain.arrival, pipe, start)
+  }
+}
+
+pub spec fn picks_up_all(pipe: Pipe, start: Int, end: Int) -> Bool {
+  every drain in pipe.drains { picks_up(pipe, start, end, drain) }
+}
+
 pub spec fn is_acceptable(pipe: Pipe, start: Int, end: Int) -> Bool {
-  has_permitted_slope(pipe, start, end) and is_clear(pipe, start, end)
+  has_permitted_slope(pipe, start, end)
+    and is_clear(pipe, start, end)
+    and picks_up_all(pipe, start, end)
 }
 
 // Whether a pipe that starts at `start` is low enough to follow an inlet that ends at `end`.

@@ -1,5 +1,5 @@
 // Pipes for the tests to start from.
-import ./network { Crossing, Manhole, Network, Pipe, PipeSize }
+import ./network { Crossing, Drain, Manhole, Network, Pipe, PipeSize }
 import ./units { Distance, Level, Slope }
 
 // A pipe of 200 mm that's 50 m long, and so may fall from 0.5 m to 2.5 m. Under its cover of 1 m,
@@ -34,6 +34,11 @@ pub fn main_at(at: Distance, top: Level) -> Crossing {
 // A pipe under level ground at 10 m, which would run from 8.8 m to 8.3 m if it crossed nothing.
 pub fn pipe_crossing(crossings: [Crossing]) -> Pipe {
   Pipe { ..pipe_between(10_000, 10_000), crossings: copy crossings }
+}
+
+// A drain of 100 mm.
+pub fn drain_at(at: Distance?, arrival: Level) -> Drain {
+  Drain { name: "house", line: 1, at, arrival, bore: 100 }
 }
 
 // Names the manholes so that each pipe drains into its `next`. A pipe's ground at its end has to be
