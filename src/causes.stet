@@ -1,13 +1,13 @@
 // Works out which constraint set the level at which a line reaches the plant.
 import ./laying
-import ./network { Crossing, GroundPoint, Levels, Network, Pipe, lists_inlets }
+import ./network { Crossing, Drain, GroundPoint, Levels, Network, Pipe, lists_inlets }
 import ./rules {
   can_lay, has_permitted_slope, is_acceptable, is_covered, is_covered_at, is_designed,
-  is_shallowest, passes_over, passes_under,
+  is_shallowest, passes_over, passes_under, picks_up, picks_up_all,
 }
 import ./units { Distance, max_millimeters }
 
-pub type Constraint = cover(GroundPoint) | crossing(Crossing)
+pub type Constraint = cover(GroundPoint) | crossing(Crossing) | drain(Drain)
 
 pub data Cause {
   position: Int,  // of the pipe, in the network
@@ -26,6 +26,7 @@ pub spec fn is_on(pipe: Pipe, constraint: Constraint) -> Bool {
       or (point.at == 0 and point.level == pipe.from.ground)
       or (point.at == pipe.length and point.level == pipe.to.ground)
     :crossing(crossing) => pipe.crossings.has(crossing)
+    :drain(drain) => pipe.drains.has(drain)
   }
 }
 
@@ -33,6 +34,7 @@ pub spec fn stays_under(pipe: Pipe, start: Int, end: Int, constraint: Constraint
   match constraint {
     :cover(point) => is_covered_at(pipe, start, end, point)
     :crossing(crossing) => passes_under(pipe, start, end, crossing)
+    :drain(drain) => picks_up(pipe, start, end, drain)
   }
 }
 
@@ -127,7 +129,7 @@ pub fn trace_back(network: Network, inlets: [List<Int>], laid: [Levels], last: I
         later_falls,
         later_drops,
         arrival_without: match constraint {
-          :cover(_) => none
+          :cover(_) | :drain(_) => none
           :crossing(crossing) => arrival_without(network, inlets, laid, at, crossing)
         },
       }
@@ -206,11 +208,13 @@ proof fn lower_hits_it_too(pipe: Pipe, start: Int, end: Int, crossing: Crossing)
 
 // Whether other levels are under all that a pipe at `levels` is under.
 spec fn is_low_enough(pipe: Pipe, levels: Levels, start: Int, end: Int) -> Bool {
-  is_covered(pipe, start, end) and every crossing in pipe.crossings {
-    if passes_under(pipe, levels.start, levels.end, crossing) {
-      passes_under(pipe, start, end, crossing)
+  is_covered(pipe, start, end)
+    and picks_up_all(pipe, start, end)
+    and every crossing in pipe.crossings {
+      if passes_under(pipe, levels.start, levels.end, crossing) {
+        passes_under(pipe, start, end, crossing)
+      }
     }
-  }
 }
 
 // Of the constraints above a pipe at `levels`, returns one that it would be too high for with this
@@ -240,6 +244,10 @@ fn last_broken(pipe: Pipe, levels: Levels, start: Int, fall: Distance) -> Constr
     is_laid_under(pipe, levels.start, levels.fall(), crossing)
       and not is_laid_under(pipe, start, fall, crossing)
   })
+
+  last_drain = pipe.drains.last_where(drain => not laying.is_under_drain(pipe, start, fall, drain))
+  furthest_other = max(last_point?.at else -1, last_crossing?.near_edge else -1)
+  if last_drain is some(drain) and furthest_other < drain.distance() { return :drain(drain) }
 
   if last_point is some(point) and (last_crossing?.near_edge else 0) <= point.at {
     return :cover(point)

@@ -1,5 +1,5 @@
 import ./design
-import ./samples { main_at, network_of, pipe_between, pipe_crossing }
+import ./samples { drain_at, main_at, network_of, pipe_between, pipe_crossing }
 
 // The cause of the last pipe's level, with a step of 20 mm at each manhole.
 fn cause_in(pipes: [Pipe]) -> Cause {
@@ -72,4 +72,22 @@ test "of constraints that tie, the one furthest downstream is named" {
   expect cause_in([Pipe { ..pipe, surveyed: [early] }]).constraint == :crossing(gas)
   expect cause_in([Pipe { ..pipe, surveyed: [early, late] }]).constraint == :cover(late)
   expect cause_in([pipe_crossing([main_at(10_100, 8600), gas])]).constraint == :crossing(gas)
+}
+
+test "a drain is the cause, along a pipe or into its manhole" {
+  cellar = each(drain_at(20_000, 8000), drain_at(none, 8020))
+  cause = cause_in(in_line([level, Pipe { ..level, drains: [cellar] }, level]))
+  expect cause.constraint == :drain(cellar) and cause.levels.end == 7500
+  expect cause.arrival_without is none and cause.steepened_by is none
+}
+
+test "a drain that ties is named only if it's further downstream than the rest" {
+  gas = main_at(20_100, 8500)
+  (early, late) = (drain_at(10_000, 8100), drain_at(30_000, 7900))
+  pipe = Pipe { ..pipe_crossing([gas]), drains: [early, late] }
+  expect cause_in([Pipe { ..pipe, drains: [early] }]).constraint == :crossing(gas)
+  expect cause_in([pipe]).constraint == :drain(late)
+
+  ditch = GroundPoint { at: 30_000, level: 8900 }
+  expect cause_in([Pipe { ..pipe, surveyed: [ditch] }]).constraint == :cover(ditch)
 }

@@ -5,7 +5,7 @@ import ./design
 import ./network { Levels, Network, Pipe }
 
 // `arrival` is where the line would arrive without the constraint, if that's a crossing. If it's
-// the cover, it's where the line would arrive with no crossings at all.
+// the cover or a drain, it's where the line would arrive with no crossings at all.
 pub data Culprit { pipe: Pipe, constraint: Constraint, arrival: Int }
 
 // Takes the line that ends with pipe `last`, which is too low. Returns none if `cause` already
@@ -17,8 +17,8 @@ pub fn find(
   last: Int,
   cause: Cause,
 ) -> Culprit? {
-  // No pipe can pass over the ground, so the cover needs no help to force the line that low.
-  if cause.constraint is :cover(_) and cause.steepened_by is none { return none }
+  // No pipe can pass over the ground or a drain, so neither needs help to force the line that low.
+  if cause.constraint is :cover(_) | :drain(_) and cause.steepened_by is none { return none }
 
   line = draining_to(inlets, last)
   bare = with_first_crossings(network, line, 0)

@@ -125,6 +125,12 @@ pub fn highest_start_under_ground(pipe: Pipe, fall: Distance, point: GroundPoint
   highest_start_below(pipe, fall, point.at, point.level - pipe.cover)
 }
 
+pub fn is_under_drain(pipe: Pipe, start: Int, fall: Distance, drain: Drain) -> Bool {
+  claim result == picks_up(pipe, start, start - fall, drain)
+
+  start <= highest_start_under_drain(pipe, fall, drain)
+}
+
 pub fn highest_start_under_drain(pipe: Pipe, fall: Distance, drain: Drain) -> Int {
   claim every start: Int {
     picks_up(pipe, start, start - fall, drain) == (start <= result)

@@ -66,6 +66,7 @@ fn contacts(span: Span, blamed: Blamed) -> List<(Int, Int)> {
     :crossing(crossing) if span.passing(crossing).is_under =>
       (crossing.at(), crossing.bottom() - crossing.clearance)
     :crossing(crossing) => (crossing.at(), crossing.top + crossing.clearance)
+    :drain(drain) => (drain.distance(), drain.arrival)
   })
 }
 

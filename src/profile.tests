@@ -274,6 +274,7 @@ test "each constraint that's named is ringed, and nothing else is" (seed: u64) {
               other.name == main.name and expected.line(from).is_over(other, 0)
             }) => ruler.point(near + main.at(), main.top + main.clearance)
           :crossing(main) => ruler.point(near + main.at(), main.top - main.height - main.clearance)
+          :drain(drain) => ruler.point(near + (drain.at else 0), drain.arrival)
         })
       }
 

@@ -216,10 +216,12 @@ fn check_causes(site: Site) {
       pipe.to.ground = 999
       pipe.surveyed = []
       pipe.crossings = []
+      pipe.drains = []
       if not is_named { continue }
       match cause.constraint {
         :cover(point) => pipe.surveyed.push(point)
         :crossing(crossing) => pipe.crossings.push(Crossing { ..crossing, must_pass_under: true })
+        :drain(drain) => pipe.drains.push(drain)
       }
     }
 

@@ -90,7 +90,7 @@ pub fn Arrival.reasons(self, network: Network) -> List<Text> {
 fn accuse(network: Network, culprit: Culprit) -> List<Text> {
   arrival = against_inlet(network, culprit.arrival)
   match culprit.constraint {
-    :cover(_) => [
+    :cover(_) | :drain(_) => [
       "Even with no crossings, it would arrive at {arrival}, forced down by "
         + "{describe(culprit.pipe, culprit.constraint)}.",
     ]
@@ -115,6 +115,10 @@ fn describe(pipe: Pipe, constraint: Constraint) -> Text {
       "{cover} at {pipe.to.name}, where the ground is {meters(point.level)}"
     :cover(point) => "{cover} at {place(pipe, point.at)}, where the ground is {meters(point.level)}"
     :crossing(crossing) => "{crossing.name}, at {place(pipe, crossing.at())}, which has to pass {meters(crossing.clearance)} under it"
+    :drain(drain) => {
+      joint = if drain.at is some(at) { ", {place(pipe, at)}" } else { " in {pipe.from.name}" }
+      "the drain from {drain.name}, which arrives at {meters(drain.arrival)}{joint}"
+    }
   }
 }
 
