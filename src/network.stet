@@ -39,6 +39,8 @@ pub data Drain {
 // How far along its pipe it joins.
 pub fn Drain.distance(self) -> Distance { @at else 0 }
 
+pub fn Drain.half_width(self) -> Int { @bore.ceil_div(2) }
+
 pub data Pipe {
   from: Manhole,
   to: Manhole,
@@ -50,8 +52,8 @@ pub data Pipe {
   matches_crowns: Bool = false,      // whether its crown has to be as low as theirs
   surveyed: List<GroundPoint> = [],  // the ground between the manholes, from upstream
   crossings: List<Crossing> = [],
-  drains: List<Drain> = [],
-  next: Size? = none,  // the pipe that leaves `to`, or none if that's the plant
+  drains: List<Drain> = [],  // from upstream, and then as they were written
+  next: Size? = none,        // the pipe that leaves `to`, or none if that's the plant
 }
   where size.flattest.least_fall(length) <= size.steepest.greatest_fall(length),
     every point in surveyed { point.at <= length },

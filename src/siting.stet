@@ -1,5 +1,5 @@
-// Where a survey may put a crossing.
-import ./network { Crossing, GroundPoint, Manhole, Pipe }
+// Where a survey may put a crossing or a drain.
+import ./network { Crossing, Drain, GroundPoint, Manhole, Pipe }
 
 // The manhole whose shaft is within a crossing's clearance, on plan. If both are, the upstream one.
 pub fn crowded_manhole(pipe: Pipe, crossing: Crossing) -> Manhole? {
@@ -12,6 +12,15 @@ pub fn crowded_manhole(pipe: Pipe, crossing: Crossing) -> Manhole? {
 // How far a crossing's edge has to be from a manhole's center.
 pub fn room_at_manhole(pipe: Pipe, crossing: Crossing) -> Int {
   pipe.shaft_radius + crossing.clearance
+}
+
+// The manhole whose shaft or center an `at` drain reaches past. If both, the upstream one.
+pub fn manhole_reached(pipe: Pipe, drain: Drain) -> Manhole? {
+  at = try drain.at
+  room = pipe.shaft_radius + drain.half_width()
+  if at < room { return pipe.from }
+  if pipe.length - at < room { return pipe.to }
+  none
 }
 
 pub const max_depth = 10_000

@@ -94,6 +94,15 @@ pub fn Statement.optional(edit self, key: Str) -> Value? {
   Value { line: @line, label: key, word }
 }
 
+// Takes `key` and the name after it, which may be any word, even `key`.
+pub fn Statement.optional_name(edit self, key: Str) -> Text? {
+  at = try @words.find_where(word => word == key)
+  @words[at] = none
+  name = @take_word(at + 1) else fail @mistake("'{key}' needs a name")
+  if @has_flag(key) { fail @mistake("'{key}' is given twice") }
+  name
+}
+
 pub fn Statement.required(edit self, key: Str) -> Value {
   @optional(key) else fail @mistake("'{@keyword}' needs '{key}' and its value")
 }

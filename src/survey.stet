@@ -1,6 +1,6 @@
 // Reads the engineer's survey file into a network. README.md describes the format.
 import graph
-import ./network { Crossing, GroundPoint, Manhole, Network, Pipe, PipeSize }
+import ./network { Crossing, Drain, GroundPoint, Manhole, Network, Pipe, PipeSize }
 import ./siting { max_depth }
 import ./statements { Mistake, Statement }
 import ./units { Distance, Level, meters }
@@ -9,6 +9,9 @@ data Plant { name: Text, invert: Level }
 
 // A crossing whose top has to be checked, once all of its pipe's ground has been read.
 data Unconfirmed { line: Int, pipe: Size, crossing: Crossing }
+
+// A drain that's waiting for all the pipes to be read. It joins the one that leaves `manhole`.
+data PendingDrain { drain: Drain, manhole: Text }
 
 // What has been read so far.
 type Survey {
@@ -24,6 +27,7 @@ type Survey {
   pipes: List<Pipe> = [],
   outlets: Map<Text, Size> = Map(),  // the pipe that leaves each manhole
   unconfirmed: List<Unconfirmed> = [],
+  drains: List<PendingDrain> = [],
 }
 
 pub fn parse(text: Str) -> Network {
@@ -31,7 +35,7 @@ pub fn parse(text: Str) -> Network {
 
   // Pipes are read last, so that they can use what's declared below them.
   for statement in statements.split(text) {
-    if statement.keyword is "pipe" | "ground" | "crossing" {
+    if statement.keyword is "pipe" | "ground" | "crossing" | "drain" {
       pipework.push(statement)
     } else {
       survey.add(statement)
@@ -40,6 +44,7 @@ pub fn parse(text: Str) -> Network {
 
   for statement in pipework { survey.add(statement) }
   survey.check_tops()
+  survey.join_drains()
   survey.network()
 }
 
@@ -57,6 +62,7 @@ fn Survey.add(edit self, take statement: Statement) {
     "pipe" => @add_pipe(edit statement)
     "ground" => @add_ground(edit statement)
     "crossing" => @add_crossing(edit statement)
+    "drain" => @add_drain(edit statement)
     else => fail statement.mistake("no statement begins with '{statement.keyword}'")
   }
 
@@ -127,6 +133,10 @@ fn Survey.add_pipe(edit self, edit statement: Statement) {
 
 fn Survey.read_manhole(self, edit statement: Statement) -> Manhole {
   name = statement.next("the names of two manholes").text()
+  @manhole_called(name, statement)
+}
+
+fn Survey.manhole_called(self, name: Str, statement: Statement) -> Manhole {
   @manholes.get(name) else fail statement.mistake("there's no manhole called '{name}'")
 }
 
@@ -203,6 +213,60 @@ fn Survey.check_tops(self) {
   }
 }
 
+fn Survey.add_drain(edit self, edit statement: Statement) {
+  name = statement.next("a name").text()
+  into = statement.optional_name("into")  // This is first, as a manhole may be named like a key.
+  at = statement.optional("at")?.distance()
+  if (at is none) == (into is none) {
+    fail statement.mistake("'drain' needs either 'at' or 'into', and not both")
+  }
+
+  manhole = if into is some(given) {
+    if @plant?.name == given { fail statement.mistake("no drain can go into the plant") }
+    @manhole_called(given, statement)
+  } else {
+    @pipes.last()?.from else fail statement.mistake("'drain' with 'at' has to follow a pipe")
+  }
+
+  arrival = statement.required("invert").level() - read_fall(edit statement)
+  bore = statement.required("size").diameter()
+  drain = Drain { name, line: statement.line, at, arrival, bore }
+  @drains.push(PendingDrain { drain, manhole: manhole.name })
+}
+
+// How far a drain falls on its way to the sewer, rounded up.
+fn read_fall(edit statement: Statement) -> Int {
+  match (statement.optional("length"), statement.optional("slope")) {
+    (some(length), some(slope)) => slope.slope().least_fall(length.length())
+    (none, none) => 0
+    else => fail statement.mistake("'drain' needs both 'length' and 'slope', or neither")
+  }
+}
+
+fn Survey.join_drains(edit self) {
+  for PendingDrain { drain, manhole } in @drains {
+    outlet = @outlets.get(manhole) else fail no_outlet(manhole)
+    edit pipe = @pipes[outlet]
+    check_on_plan(pipe, drain)
+    position = pipe.drains.partition_point(other => other.distance() <= drain.distance())
+    pipe.drains.insert(position, drain)
+  }
+}
+
+fn check_on_plan(pipe: Pipe, drain: Drain) {
+  if siting.manhole_reached(pipe, drain) is some(manhole) {
+    fail Mistake {
+      line: drain.line,
+      message: "'{drain.name}' reaches into or past '{manhole.name}'. Move it along the pipe, or "
+        + "join it to a manhole with 'into' in place of 'at'",
+    }
+  }
+}
+
+fn no_outlet(manhole: Str) -> Mistake {
+  Mistake { line: none, message: "no pipe leaves '{manhole}', so it can't drain" }
+}
+
 fn Survey.network(self) -> Network {
   plant = @plant else fail Mistake { line: none, message: "there's no 'plant' line" }
   if @pipes.is_empty() {
@@ -210,9 +274,7 @@ fn Survey.network(self) -> Network {
   }
 
   for name, _ in @manholes {
-    if name != plant.name and not @outlets.has(name) {
-      fail Mistake { line: none, message: "no pipe leaves '{name}', so it can't drain" }
-    }
+    if name != plant.name and not @outlets.has(name) { fail no_outlet(name) }
   }
 
   Network.join(

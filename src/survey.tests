@@ -217,3 +217,54 @@ test "a crossing is refused just if it's within its clearance of a shaft" (seed:
     }
   }
 }
+
+test "drains are sorted along their pipe and then as written, and a fall is rounded up" {
+  pipes = parse("""
+    drain Farm into B invert 9 size 150
+    {base}drain Shop at 30 invert 9.2 size 100
+    drain Mill into B invert 9.1 size 300
+    drain "No. 2" at 30 invert 9.3 size 100 length 12.5 slope 1:60
+    drain Lodge at 10 invert 9.4 size 100 slope 2% length 5
+    {last_pipe}
+    drain School into A invert 9.5 size 150
+    """).pipes
+  expect pipes[0].drains == [
+    Drain { name: "School", line: 13, at: none, arrival: 9500, bore: 150 },
+    Drain { name: "Lodge", line: 11, at: 10_000, arrival: 9300, bore: 100 },
+    Drain { name: "Shop", line: 8, at: 30_000, arrival: 9200, bore: 100 },
+    Drain { name: "No. 2", line: 10, at: 30_000, arrival: 9091, bore: 100 },
+  ]
+  expect pipes[1].drains.map(drain => drain.name) == ["Farm", "Mill"]
+}
+
+test "a drain can go into a manhole that's named like one of its keys" {
+  name = each("at", "into", "invert", "size", "length", "slope", "confirmed")
+  text = "{base}{last_pipe}\ndrain X into B invert 9 size 100".replace("B", name)
+  expect parse(text).pipes[1].drains.map(drain => drain.arrival) == [9000]
+}
+
+table BadDrain | words: Str        | message: Str {
+  neither      | ""                | "'drain' needs either 'at' or 'into', and not both"
+  both         | "at 5 into A"     | "'drain' needs either 'at' or 'into', and not both"
+  plant        | "into Works"      | "no drain can go into the plant"
+  unknown      | "into Z"          | "there's no manhole called 'Z'"
+  nameless     | "into"            | "'into' needs a name"
+  twice        | "into A into B"   | "'into' is given twice"
+  no_slope     | "at 5 length 3"   | "'drain' needs both 'length' and 'slope', or neither"
+  no_length    | "at 5 slope 1:60" | "'drain' needs both 'length' and 'slope', or neither"
+  before       | "at 0.049"        | "'X' reaches into or past 'A'."
+  beyond       | "at 70"           | "'X' reaches into or past 'B'."
+}
+
+test "a mistake in a drain is reported with its line" {
+  bad = each(BadDrain.all)
+  expect mistake_in("{base}drain X invert 9 size 100 {bad.words}\n{last_pipe}")
+    .starts_with("line 7: {bad.message}")
+}
+
+test "a drain needs a pipe to join" {
+  expect mistake_in("drain X at 5 invert 9 size 100\n{base}{last_pipe}")
+    == "line 1: 'drain' with 'at' has to follow a pipe"
+  expect mistake_in("{base}drain X into B invert 9 size 100")
+    == "no pipe leaves 'B', so it can't drain"
+}
