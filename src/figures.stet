@@ -1,5 +1,5 @@
 // The figures in the tables. The report and the sheet both print these, so they can't disagree.
-import ./network { Crossing }
+import ./network { Crossing, Drain }
 import ./runs { Span, Station }
 import ./units { meters }
 
@@ -60,11 +60,28 @@ fn nearest_tenths(length: Int, fall: Int) -> Int {
   (length * 20 + fall) / (fall * 2)
 }
 
-pub fn crossing_note(span: Span, crossing: Crossing) -> Text {
+// The notes that follow the table of these spans.
+pub fn notes_on(spans: [Span]) -> List<Text> {
+  spans.flat_map(span => span.pipe.crossings.map(crossing => crossing_note(span, crossing)))
+    + spans.flat_map(span => span.pipe.drains.map(drain => drain_note(span, drain)))
+}
+
+fn crossing_note(span: Span, crossing: Crossing) -> Text {
   passing = span.passing(crossing)
   side = if passing.is_under { "under" } else { "over" }
   "{crossing.name} at {meters(span.distance + crossing.at())}, top {meters(crossing.top)}: "
     + "the sewer passes {side} it, {meters(passing.gap)} clear (needs {meters(crossing.clearance)})."
+}
+
+fn drain_note(span: Span, drain: Drain) -> Text {
+  (joint, below) = if drain.at is some(at) {
+    ("at {meters(span.distance + at)}", "the sewer's crown")
+  } else {
+    ("into {span.pipe.from.name}", "the outlet")
+  }
+
+  "Drain from {drain.name} {joint}: it arrives at {meters(drain.arrival)}, "
+    + "{meters(span.drain_gap(drain))} above {below}."
 }
 
 expect ratio(267, 40_000) == "1:149.8" and ratio(3, 200) == "1:66.7" and ratio(5, 5) == "1:1.0"

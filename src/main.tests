@@ -283,3 +283,88 @@ test "a crossing that's any nearer to a shaft is refused, even if confirmed" wit
     + "1.101 from the manhole's center\n"
   with_tool(() => check_refused(input, message))
 }
+
+test "the sewer is laid low enough for a cellar" with scenarios {
+  input = street + """
+      drain Shop at 45.55 invert 50.6 size 100
+      drain Cellar at 20 invert 49.6 size 100 length 12.5 slope 1:60
+    """
+  stdout = """
+    Sewer to Works
+
+    DRAINS BY GRAVITY: the pipe from A reaches Works at 48.841, 0.341 above the inlet at 48.500.
+
+    Run 1: A to Works
+
+    Manhole  Distance  Ground level  Invert in  Invert out  Drop  Trench depth in  Trench depth out
+    A           0.000        52.000          -      49.441     -                -             2.559
+    Works      60.000        51.400     48.841           -     -            2.559                 -
+
+    Pipe        Size (mm)  Length   Fall    Slope  Deepest trench
+    A to Works        150  60.000  0.600  1:100.0           2.559
+
+    Drain from Cellar at 20.000: it arrives at 49.391, 0.000 above the sewer's crown.
+    Drain from Shop at 45.550: it arrives at 50.600, 1.464 above the sewer's crown.
+
+    """
+  with_tool(() => {
+    expect run_command("-", input: input) == CommandResult { exit_code: 0, stdout }
+  })
+}
+
+test "drains can go into manholes, and touch a shaft or a clearance" with scenarios {
+  input = limits + """
+    size 225 flattest 1:180 steepest 1:20 wall 15
+    step 0.02
+    match crowns
+    shaft 1200
+    drain School into B invert 49.9 size 150
+    manhole A ground 52.4
+    manhole B ground 52
+    manhole C ground 52.3
+    plant Works ground 51.4 invert 48.5
+    pipe A B length 40 size 150
+      drain Shop at 0.65 invert 51.6 size 100
+    pipe C B length 30 size 150
+    pipe B Works length 45 size 225
+      drain Farm into C invert 50.7 size 150
+      drain Lodge at 19.55 invert 50.8 size 100
+      crossing Gas at 20 top 50.9 size 200
+    """
+  stdout = """
+    Sewer to Works
+
+    DRAINS BY GRAVITY: the pipe from B reaches Works at 49.575, 1.075 above the inlet at 48.500.
+
+    Run 1: A to Works
+
+    Manhole  Distance  Ground level  Invert in  Invert out   Drop  Trench depth in  Trench depth out
+    A           0.000        52.400          -      51.040      -                -             1.360
+    B          40.000        52.000     50.640      49.825  0.815            1.360             2.175
+    Works      85.000        51.400     49.575           -      -            1.825                 -
+
+    Pipe        Size (mm)  Length   Fall    Slope  Deepest trench
+    A to B            150  40.000  0.400  1:100.0           1.360
+    B to Works        225  45.000  0.250  1:180.0           2.175
+
+    Gas at 60.000, top 50.900: the sewer passes under it, 0.745 clear (needs 0.300).
+    Drain from Shop at 0.650: it arrives at 51.600, 0.416 above the sewer's crown.
+    Drain from School into B: it arrives at 49.900, 0.075 above the outlet.
+    Drain from Lodge at 59.550: it arrives at 50.800, 0.858 above the sewer's crown.
+
+    Run 2: C to B
+
+    Manhole  Distance  Ground level  Invert in  Invert out   Drop  Trench depth in  Trench depth out
+    C           0.000        52.300          -      50.680      -                -             1.620
+    B          30.000        52.000     50.380      49.825  0.555            1.620             2.175
+
+    Pipe    Size (mm)  Length   Fall    Slope  Deepest trench
+    C to B        150  30.000  0.300  1:100.0           1.620
+
+    Drain from Farm into C: it arrives at 50.700, 0.020 above the outlet.
+
+    """
+  with_tool(() => {
+    expect run_command("-", input: input) == CommandResult { exit_code: 0, stdout }
+  })
+}

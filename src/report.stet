@@ -1,6 +1,6 @@
 // The schedule as plain text.
 import unicode { Align }
-import ./figures { SpanFigure, StationFigure, crossing_note }
+import ./figures { SpanFigure, StationFigure, notes_on }
 import ./runs { Run }
 import ./schedule { Schedule }
 
@@ -13,8 +13,7 @@ pub fn text(schedule: Schedule) -> Text {
 
   for run in schedule.runs {
     report.add("\n{run.title()}\n\n{manhole_table(run)}\n{pipe_table(run)}")
-    notes =
-      run.spans.flat_map(span => span.pipe.crossings.map(crossing => crossing_note(span, crossing)))
+    notes = notes_on(run.spans)
     if not notes.is_empty() { report.add("\n{notes.join("\n")}\n") }
   }
 

@@ -1,7 +1,7 @@
 // Divides a designed network into runs, which are the lines that are drawn from the side.
 import ./laying
-import ./network { Crossing, GroundPoint, Levels, Manhole, Network, Pipe, lists_inlets }
-import ./rules { is_above, is_below, misses, passes_under, scaled_invert }
+import ./network { Crossing, Drain, GroundPoint, Levels, Manhole, Network, Pipe, lists_inlets }
+import ./rules { is_above, is_below, misses, passes_under, picks_up, scaled_invert }
 
 // A pipe as it's laid. `distance` is from the head of its run to its upstream manhole.
 pub data Span { pipe: Pipe, levels: Levels, distance: Int }
@@ -79,6 +79,22 @@ pub fn Span.passing(self, crossing: Crossing) -> Passing {
   spare_over = @levels.start - laying.lowest_start_over_crossing(@pipe, @levels.fall(), crossing)
   is_under = spare_under >= 0
   Passing { is_under, gap: crossing.clearance + if is_under { spare_under } else { spare_over } }
+}
+
+// How far a drain arrives above the crown, rounded down, or in a manhole, above the outlet.
+pub fn Span.drain_gap(self, drain: Drain) -> Int {
+  claim leaves_drain_gap(self, drain, result) and not leaves_drain_gap(self, drain, result + 1)
+  claim if picks_up(@pipe, @levels.start, @levels.end, drain) { result >= 0 }
+
+  if drain.at is none { return drain.arrival - @levels.start }
+  laying.highest_start_under_drain(@pipe, @levels.fall(), drain) - @levels.start
+}
+
+spec fn leaves_drain_gap(span: Span, drain: Drain, gap: Int) -> Bool {
+  Levels { start, end } = span.levels
+  at = drain.at else return start + gap <= drain.arrival
+  scaled_invert(span.pipe, start, end, at)
+    <= (drain.arrival - gap - span.pipe.size.bore) * span.pipe.length
 }
 
 // Whether the stations at the ends of a span have its manholes, its levels and its length.

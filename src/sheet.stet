@@ -1,7 +1,7 @@
 // The schedule as an SVG sheet: the verdict, and then each run above its table.
 import unicode/wrapping
 import ./canvas { Canvas, Font, Point }
-import ./figures { SpanFigure, StationFigure, crossing_note }
+import ./figures { SpanFigure, StationFigure, notes_on }
 import ./layout { Layout, margin }
 import ./panels { Panel, spread }
 import ./profile
@@ -107,9 +107,7 @@ fn Sheet.draw_panel(edit self, panel: Panel, blamed: Blamed) {
   @y = profile.draw(edit @canvas, @layout, panel, blamed, @y)
   @draw_table(panel)
   @y += 8.0
-  for span in panel.spans {
-    for crossing in span.pipe.crossings { @write(:small, crossing_note(span, crossing)) }
-  }
+  for note in notes_on(panel.spans) { @write(:small, note) }
 }
 
 // A manhole's column is right under it unless that would crowd another, so a line leads to it.
