@@ -368,3 +368,24 @@ test "drains can go into manholes, and touch a shaft or a clearance" with scenar
     expect run_command("-", input: input) == CommandResult { exit_code: 0, stdout }
   })
 }
+
+test "a drain that's too deep, in a shaft or too near a crossing is refused" with scenarios {
+  with_tool(() => {
+    check_refused(
+      street + "drain Cellar at 20 invert 2.4 size 100",
+      "line 7: 'Cellar' arrives more than 10.000 below the ground, which is at 51.800 there. "
+        + "'invert' is a level and not a depth. If it's right, add 'confirmed'\n",
+    )
+    check_refused(
+      street + "drain Shop at 59.351 invert 50.6 size 100\nshaft 1200",
+      "line 7: 'Shop' reaches into or past 'Works'. Move it along the pipe, or join it to a "
+        + "manhole with 'into' in place of 'at'\n",
+    )
+    check_refused(
+      street
+        + "drain Lodge at 19.55 invert 50.8 size 101 confirmed\n"
+        + "crossing Gas at 20 top 50.9 size 200",
+      "line 7: 'Lodge' is too near 'Gas': their edges have to be 0.300 apart, on plan\n",
+    )
+  })
+}

@@ -1,7 +1,7 @@
 // Reads the engineer's survey file into a network. README.md describes the format.
 import graph
 import ./network { Crossing, Drain, GroundPoint, Manhole, Network, Pipe, PipeSize }
-import ./siting { max_depth }
+import ./siting { Doubt, max_depth }
 import ./statements { Mistake, Statement }
 import ./units { Distance, Level, meters }
 
@@ -11,7 +11,7 @@ data Plant { name: Text, invert: Level }
 data Unconfirmed { line: Int, pipe: Size, crossing: Crossing }
 
 // A drain that's waiting for all the pipes to be read. It joins the one that leaves `manhole`.
-data PendingDrain { drain: Drain, manhole: Text }
+data PendingDrain { drain: Drain, manhole: Text, is_confirmed: Bool }
 
 // What has been read so far.
 type Survey {
@@ -200,17 +200,19 @@ fn Survey.add_crossing(edit self, edit statement: Statement) {
 fn Survey.check_tops(self) {
   for Unconfirmed { line, pipe, crossing } in @unconfirmed {
     doubt = siting.doubt_about_top(@pipes[pipe], crossing) else continue
-    (side, ground) = match doubt {
-      :too_deep(level) => ("more than {meters(max_depth)} below", level)
-      :overhead(level) => ("above", level)
-    }
-
-    fail Mistake {
-      line,
-      message: "'{crossing.name}' is {side} the ground, which is at {meters(ground)} there. "
-        + "'top' is a level and not a depth. If it's right, add 'confirmed'",
-    }
+    fail Mistake { line, message: "'{crossing.name}' is {explain(doubt, "top")}" }
   }
+}
+
+// `key` is the one whose level is in doubt.
+fn explain(doubt: Doubt, key: Str) -> Text {
+  (side, ground) = match doubt {
+    :too_deep(level) => ("more than {meters(max_depth)} below", level)
+    :overhead(level) => ("above", level)
+  }
+
+  "{side} the ground, which is at {meters(ground)} there. '{key}' is a level and not a depth. "
+    + "If it's right, add 'confirmed'"
 }
 
 fn Survey.add_drain(edit self, edit statement: Statement) {
@@ -231,7 +233,8 @@ fn Survey.add_drain(edit self, edit statement: Statement) {
   arrival = statement.required("invert").level() - read_fall(edit statement)
   bore = statement.required("size").diameter()
   drain = Drain { name, line: statement.line, at, arrival, bore }
-  @drains.push(PendingDrain { drain, manhole: manhole.name })
+  is_confirmed = statement.has_flag("confirmed")
+  @drains.push(PendingDrain { drain, manhole: manhole.name, is_confirmed })
 }
 
 // How far a drain falls on its way to the sewer, rounded up.
@@ -244,10 +247,11 @@ fn read_fall(edit statement: Statement) -> Int {
 }
 
 fn Survey.join_drains(edit self) {
-  for PendingDrain { drain, manhole } in @drains {
+  for PendingDrain { drain, manhole, is_confirmed } in @drains {
     outlet = @outlets.get(manhole) else fail no_outlet(manhole)
     edit pipe = @pipes[outlet]
     check_on_plan(pipe, drain)
+    if not is_confirmed { check_arrival(pipe, drain) }
     position = pipe.drains.partition_point(other => other.distance() <= drain.distance())
     pipe.drains.insert(position, drain)
   }
@@ -261,6 +265,19 @@ fn check_on_plan(pipe: Pipe, drain: Drain) {
         + "join it to a manhole with 'into' in place of 'at'",
     }
   }
+
+  if siting.crowded_crossing(pipe, drain) is some(crossing) {
+    fail Mistake {
+      line: drain.line,
+      message: "'{drain.name}' is too near '{crossing.name}': their edges have to be "
+        + "{meters(crossing.clearance)} apart, on plan",
+    }
+  }
+}
+
+fn check_arrival(pipe: Pipe, drain: Drain) {
+  doubt = siting.doubt_about_arrival(pipe, drain) else return
+  fail Mistake { line: drain.line, message: "'{drain.name}' arrives {explain(doubt, "invert")}" }
 }
 
 fn no_outlet(manhole: Str) -> Mistake {
