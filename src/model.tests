@@ -1,5 +1,5 @@
 // A slow, plain version of the design and its figures. It calls none of the real code.
-import ./sites { Link, Obstacle, Site }
+import ./sites { Feed, Link, Obstacle, Site }
 
 // A link at some levels.
 pub data Line { link: read Link, start: Int, end: Int }
@@ -24,6 +24,25 @@ pub fn Line.is_under(self, other: Obstacle, gap: Int) -> Bool {
 
 pub fn Line.is_over(self, other: Obstacle, gap: Int) -> Bool {
   edges(other).all(at => @compare(at, other.top + gap + @link.gauge.wall) >= 0)
+}
+
+pub fn arrival_of(feed: Feed) -> Int {
+  (length, slope) = feed.route else return feed.invert
+  var fall = 0
+  while fall * slope < length { fall += 1 }
+  feed.invert - fall
+}
+
+// Whether a drain arrives at least `gap` above the crown or, in a manhole, above the outlet.
+fn Line.is_beneath(self, feed: Feed, gap: Int) -> Bool {
+  at = feed.at else return @start + gap <= arrival_of(feed)
+  @compare(at, arrival_of(feed) - gap - @link.gauge.bore) <= 0
+}
+
+pub fn Line.takes(self, site: Site, feed: Feed) -> Bool {
+  if feed.at is not none { return @is_beneath(feed, 0) }
+  @is_beneath(feed, site.step)
+    and (not site.crowns or @start + @link.gauge.bore <= arrival_of(feed) + feed.size)
 }
 
 // The permitted falls, from the greatest.
@@ -80,6 +99,7 @@ fn best(site: Site, link: Link, ceiling: Int) -> (Int, Int) {
       line = Line { link, start: end + fall, end }
       is_allowed = line.start <= ceiling
         and ground.all(((at, level)) => line.is_buried(at, level))
+        and link.feeds.all(feed => line.takes(site, feed))
         and link.obstacles.all(other => {
           line.is_under(other, other.clearance)
             or (not other.under and line.is_over(other, other.clearance))
@@ -171,6 +191,21 @@ pub fn Model.crossing_notes(self, route: [Int]) -> List<Text> {
     side = if line.is_over(other, 0) { "over" } else { "under" }
     "{other.name} at {in_meters(@length(route) + other.at)}, top {in_meters(other.top)}: the sewer "
       + "passes {side} it, {in_meters(gap)} clear (needs {in_meters(other.clearance)})."
+  })
+}
+
+// The notes on that pipe's drains.
+pub fn Model.drain_notes(self, route: [Int]) -> List<Text> {
+  line = @line(route[route.size - 1])
+  line.link.feeds.sorted_by(feed => (feed.at else 0, Int(feed.written))).map(feed => {
+    var gap = 0
+    while line.is_beneath(feed, gap + 1) { gap += 1 }
+    arrives = "it arrives at {in_meters(arrival_of(feed))}, {in_meters(gap)} above"
+    if feed.at is some(at) {
+      "Drain from {feed.name} at {in_meters(@length(route) + at)}: {arrives} the sewer's crown."
+    } else {
+      "Drain from {feed.name} into M{line.link.from}: {arrives} the outlet."
+    }
   })
 }
 

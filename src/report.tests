@@ -18,6 +18,7 @@ fn expected_run(expected: Model, route: [Int]) -> List<Text> {
   }
 
   for count in 1..route.size { lines.append(expected.crossing_notes(route[..count])) }
+  for count in 1..route.size { lines.append(expected.drain_notes(route[..count])) }
   lines
 }
 
@@ -37,7 +38,7 @@ fn check_division(expected: Model, routes: [List<Int>]) {
 }
 
 test "every printed figure is the model's" (seed: u64) {
-  expected = Model(random_site(seed, each(Kind.tiny, :crowded)))
+  expected = Model(random_site(seed, each(Kind.tiny, :crowded, :tiny_fed)))
   parts = text(Schedule(survey.parse(expected.site.text())))
     .split_text("\nRun ")
     .map(part => without_padding(part))

@@ -1,16 +1,17 @@
 // Checks the reasons that are given for a line that's too low, on generated sewers.
-import ./model { Line, Model, falls, in_meters, least_drop, surface }
+import ./model { Line, Model, arrival_of, falls, in_meters, least_drop, surface }
 import ./network { Crossing, Manhole }
 import ./report
-import ./sites { Gauge, Kind, Link, Obstacle, Site, random_site }
+import ./sites { Feed, Gauge, Kind, Link, Obstacle, Site, random_site }
 import ./survey
 
-type Limit = ground(Int, Int) | obstacle(Obstacle)
+type Limit = ground(Int, Int) | obstacle(Obstacle) | feed(Feed)
 
-fn is_below(line: Line, limit: Limit) -> Bool {
+fn is_below(site: Site, line: Line, limit: Limit) -> Bool {
   match limit {
     :ground(at, level) => line.is_buried(at, level)
     :obstacle(other) => line.is_under(other, other.clearance)
+    :feed(feed) => line.takes(site, feed)
   }
 }
 
@@ -21,11 +22,12 @@ fn binding_limits(site: Site, line: Line) -> List<(Limit, Obstacle?)> {
   higher = falls(link).map(fall => Line { link, start: line.end + 1 + fall, end: line.end + 1 })
   limits = surface(site, link).map(((at, level)) => Limit.ground(at, level))
     + link.obstacles.map(other => Limit.obstacle(other))
+    + link.feeds.map(feed => Limit.feed(feed))
 
   var alone = List<(Limit, Obstacle?)>(), paired = List<(Limit, Obstacle?)>()
   for limit in limits {
-    if not is_below(line, limit) { continue }
-    left = higher.filter(trial => is_below(trial, limit))
+    if not is_below(site, line, limit) { continue }
+    left = higher.filter(trial => is_below(site, trial, limit))
     if left.is_empty() { alone.push((limit, none)) }
     for other in link.obstacles {
       if line.is_over(other, 0) and not left.any(trial => trial.is_over(other, other.clearance)) {
@@ -50,6 +52,14 @@ fn wording(link: Link, limit: Limit) -> Text {
       gap = in_meters(other.clearance)
       "{other.name}, at {in_meters(other.at)} {along}, which has to pass {gap} under it"
     }
+    :feed(feed) => {
+      drain = "the drain from {feed.name}, which arrives at {in_meters(arrival_of(feed))}"
+      if feed.at is some(at) {
+        "{drain}, {in_meters(at)} {along}"
+      } else {
+        "{drain} in M{link.from}"
+      }
+    }
   }
 }
 
@@ -61,7 +71,7 @@ fn with_only(site: Site, is_kept: fn(Obstacle) -> Bool) -> Model {
 
 // Every true account of what first forces the line too low, to follow one that names these.
 fn true_endings(expected: Model, last: Int, limit: Limit, over: Obstacle?) -> List<List<Text>> {
-  if limit is :ground(_, _) and over is none { return [[]] }
+  if limit is not :obstacle(_) and over is none { return [[]] }
 
   site = expected.site
   bare = with_only(site, _ => false)
@@ -166,7 +176,7 @@ fn check_reasons(site: Site) {
 }
 
 test "the reasons that are printed are true of the model, to the millimeter" (seed: u64) {
-  site = random_site(seed, each(Kind.tiny, :crowded))
+  site = random_site(seed, each(Kind.tiny, :crowded, :tiny_fed))
   check_reasons(site)
   check_reasons(with_inlet_missed(site, seed))
 }
@@ -185,12 +195,15 @@ fn mentions(reasons: [Text], other: Obstacle) -> Bool {
 const punctuation = ascii_set(",.")
 
 // The engineer isn't sent after the wrong thing. A crossing is wholly to blame if the line is too
-// low with no other, and drains with all the others. The ground is if it's too low with none.
+// low with no other, and drains with all the others. The ground or a drain is if it's too low
+// with none.
 test "whatever is wholly to blame for a line that's too low is named" (seed: u64) {
-  site = with_inlet_missed(random_site(seed, each(Kind.tiny, :crowded)), seed)
+  site = with_inlet_missed(random_site(seed, each(Kind.tiny, :crowded, :tiny_fed)), seed)
   reasons = printed_reasons(Model(site), 1)
   if with_only(site, _ => false).is_too_low(1) {
-    expect reasons.any(reason => reason.contains("down by the cover"))
+    expect reasons.any(
+      reason => reason.contains("down by the cover") or reason.contains("down by the drain")
+    )
   }
 
   for suspect in site.links.flat_map(link => link.obstacles) {
@@ -232,7 +245,7 @@ fn check_causes(site: Site) {
 }
 
 test "staying under the constraint that's named is enough to force the line that low" (seed: u64) {
-  check_causes(random_site(seed, each(Kind.tiny, :crowded)))
+  check_causes(random_site(seed, each(Kind.tiny, :crowded, :tiny_fed)))
 }
 
 // A link with a wall of 1 mm and a cover of 3 mm. Each crossing is its distance, top and size.

@@ -112,19 +112,21 @@ fn check_table(expected: Model, drawing: Drawing) {
     }
   }
 
-  expect texts_of(drawing.shapes).filter(text => text.contains("the sewer passes"))
+  expect texts_of(drawing.shapes)
+      .filter(text => text.contains("the sewer passes") or text.starts_with("Drain from"))
     == routes[..pipes.size].flat_map(route => expected.crossing_notes(route))
+      + routes[..pipes.size].flat_map(route => expected.drain_notes(route))
 }
 
 test "every pipe is in one table, and every figure there is the model's" (seed: u64) {
-  (expected, page) = draw_site(random_site(seed, each(Kind.tiny, :full_size)))
+  (expected, page) = draw_site(random_site(seed, each(Kind.tiny, :full_size, :full_size_fed)))
   expect page.drawings.flat_map(drawing => drawing.pipes()).sorted()
     == expected.site.links.map(link => link.from)
   for drawing in page.drawings { check_table(expected, drawing) }
 }
 
 test "the sheet has every word of the report's verdicts, in red if too low" (seed: u64) {
-  (expected, page) = draw_site(random_site(seed, each(Kind.crowded, :full_size)))
+  (expected, page) = draw_site(random_site(seed, each(Kind.crowded, :full_size, :tiny_fed)))
   printed = report.text(Schedule(survey.parse(expected.site.text())))
   verdicts = printed.split_text("\n\n").get(1) else panic("the verdicts follow the title")
   written = page.top.filter(shape => shape.style is "heading good" | "heading bad" | "body ink")

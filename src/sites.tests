@@ -15,6 +15,20 @@ pub data Obstacle {
   confirmed: Bool = false,
 }
 
+// A drain into a manhole can be written anywhere in a survey.
+pub type Written = first | with_link | last
+
+// A drain. It has no `at` if it goes into its link's manhole.
+pub data Feed {
+  name: Text,
+  at: Int?,
+  invert: Int,
+  size: Int,
+  route: (Int, Int)? = none,  // a length, and a slope of 1 in so many
+  confirmed: Bool = false,
+  written: Written = :with_link,
+}
+
 // Manhole `from` and its outlet, which leads to the lower-numbered manhole `to`. The plant is 0.
 pub data Link {
   from: Int,
@@ -25,6 +39,7 @@ pub data Link {
   cover: Int,
   dips: List<(Int, Int)>,  // a distance and a level
   obstacles: List<Obstacle> = [],
+  feeds: List<Feed> = [],
 }
 
 // Link i leaves manhole i + 1. `cover` and `clearance` are the survey's defaults.
@@ -41,10 +56,13 @@ pub data Site {
 
 // In a tiny sewer a model can try every level, and ties and roundings are common. In a crowded one,
 // pipes often have to thread between crossings. `across` and `up` scale distances and heights.
-pub table Kind | max_links: Int | max_obstacles: Int | across: Int | up: Int {
-  tiny         | 5              | 4                  | 1           | 1
-  crowded      | 3              | 12                 | 1           | 1
-  full_size    | 24             | 3                  | 1000        | 75
+// A sewer that's fed has drains.
+pub table Kind  | max_links: Int | max_obstacles: Int | max_feeds: Int | across: Int | up: Int {
+  tiny          | 5              | 4                  | 0              | 1           | 1
+  crowded       | 3              | 12                 | 0              | 1           | 1
+  full_size     | 24             | 3                  | 0              | 1000        | 75
+  tiny_fed      | 5              | 7                  | 4              | 1           | 1
+  full_size_fed | 14             | 3                  | 3              | 1000        | 75
 }
 
 // `datum` is the lowest ground, which may be below zero.
@@ -95,7 +113,7 @@ fn Generator.gauge(edit self, bore: Int) -> Gauge {
 
 fn Generator.link(edit self, from: Int, gauges: [Gauge]) -> Link {
   // A full-size sewer mostly has long runs, with some pipes too short for their columns.
-  is_usual = @kind is :full_size and @between(0, 5) > 0
+  is_usual = @kind is :full_size | :full_size_fed and @between(0, 5) > 0
   length = if is_usual { @between(20 * @kind.across, 120 * @kind.across) } else { @height(20, 120) }
   var dips = List<(Int, Int)>(), obstacles = List<Obstacle>()
   for _ in 0..@between(0, 3) {
@@ -115,6 +133,7 @@ fn Generator.link(edit self, from: Int, gauges: [Gauge]) -> Link {
     gauge: gauges[@between(0, gauges.size - 1)],
     cover: @height(0, 4),
     dips,
+    feeds: @feeds(from, length, obstacles),
     obstacles,
   }
 }
@@ -136,6 +155,48 @@ fn Generator.obstacle(edit self, name: Str, length: Int) -> Obstacle {
   }
 }
 
+fn Generator.feeds(edit self, from: Int, length: Int, obstacles: [Obstacle]) -> List<Feed> {
+  if @kind.max_feeds == 0 { return [] }
+
+  var feeds = List<Feed>()
+  for number in 0..@between(0, @kind.max_feeds) {
+    size = @height(1, 6)
+    reach = @shaft.ceil_div(2) + size.ceil_div(2)
+    at = @between(reach, length - reach)
+    is_along = @between(0, 4) > 0 and obstacles.all(other => {
+      (other.at - at).abs() >= other.width.ceil_div(2) + other.clearance + size.ceil_div(2)
+    })
+
+    feeds.push(Feed {
+      name: "D{from}/{number}",
+      at: if is_along { at } else { none },
+      invert: @datum + @height(-25, 40),
+      size,
+      route: if @between(0, 1) == 0 { (@height(1, 60), @between(10, 40)) } else { none },
+      confirmed: true,  // It may be above the ground.
+      written: if is_along { :with_link } else { Written.all[@between(0, 2)] },
+    })
+  }
+
+  feeds
+}
+
+fn Feed.text(self, link: Link) -> Text {
+  joint = if @at is some(at) { "at {at}e-3" } else { "into M{link.from}" }
+  var text = "\ndrain {@name} {joint} invert {@invert}e-3 size {@size}"
+  if @route is some((length, slope)) { text += " length {length}e-3 slope 1:{slope}" }
+  if @confirmed { text += " confirmed" }
+  text
+}
+
+fn drain_lines(links: [Link], written: Written) -> Text {
+  links
+    .flat_map(
+      link => link.feeds.filter(feed => feed.written == written).map(feed => feed.text(link))
+    )
+    .join("")
+}
+
 pub fn Site.text(self) -> Text {
   var text = """
     cover {@cover}e-3
@@ -145,6 +206,7 @@ pub fn Site.text(self) -> Text {
     plant M0 ground {@plant_ground}e-3 invert {@invert}e-3
 
     """
+  text += drain_lines(@links, :first)
   var gauges = List<Gauge>()
   for link in @links {
     gauges.push_unique(link.gauge)
@@ -155,6 +217,7 @@ pub fn Site.text(self) -> Text {
     // Some of the ground is written before the crossings, and the rest after them.
     ground = link.dips.map(((at, level)) => "\nground at {at}e-3 level {level}e-3")
     text += ground[..ground.size / 2].join("")
+    text += drain_lines([link], :with_link)
     for other in link.obstacles {
       text += "\ncrossing {other.name} at {other.at}e-3 top {other.top}e-3 size {other.size}"
       if other.width != other.size { text += " width {other.width}" }
@@ -172,5 +235,5 @@ pub fn Site.text(self) -> Text {
   }
 
   if @shaft > 0 { text += "\nshaft {@shaft}" }
-  text
+  text + drain_lines(@links, :last)
 }

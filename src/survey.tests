@@ -1,5 +1,5 @@
-import ./model { edges, ground_along, in_meters }
-import ./sites { Kind, Link, Obstacle, Site, random_site }
+import ./model { arrival_of, edges, ground_along, in_meters }
+import ./sites { Feed, Kind, Link, Obstacle, Site, random_site }
 import ./units { Slope }
 
 // Six lines, so that a line added to it is line 7.
@@ -267,4 +267,60 @@ test "a drain needs a pipe to join" {
     == "line 1: 'drain' with 'at' has to follow a pipe"
   expect mistake_in("{base}drain X into B invert 9 size 100")
     == "no pipe leaves 'B', so it can't drain"
+}
+
+// The mistake in a site whose first link has just this drain, without its line.
+fn mistake_with(take site: Site, feed: Feed) -> Text {
+  site.links[0].feeds = [feed]
+  mistake = mistake_in(site.text())
+  mistake.cut_text(": ").1 else mistake
+}
+
+test "a drain is refused just if it's unconfirmed, and arrives above the ground or over 10 m down" (
+  seed: u64,
+) {
+  site = random_site(seed, :tiny_fed)
+  for feed in site.links[0].feeds {
+    ground = ground_along(site, site.links[0], feed.at else 0)
+    whole = ground.round().to_int() else panic("the ground is finite")
+    for depth in [-50_000, -1, 0, 1, 9999, 10_000, 10_001, 50_000] {
+      arrival = whole - depth
+      moved = Feed { ..feed, invert: feed.invert + arrival - arrival_of(feed) }
+      expect mistake_with(site, Feed { ..moved, confirmed: true }) == "no mistake"
+
+      mistake = mistake_with(site, Feed { ..moved, confirmed: false })
+      if F64(arrival + 10_000) < ground {
+        expect mistake.starts_with("'{feed.name}' arrives more than 10.000 below")
+      } else if F64(arrival) > ground {
+        expect mistake.starts_with("'{feed.name}' arrives above the ground")
+      } else {
+        expect mistake == "no mistake"
+      }
+    }
+  }
+}
+
+test "a drain is refused just if it reaches into a shaft, or is within a crossing's clearance" (
+  seed: u64,
+) {
+  var site = random_site(seed, :tiny)
+  site.links.truncate(1)
+  (link, size) = (site.links[0], each(3, 4))
+  radius = (site.shaft + 1) / 2
+  for at in 0..link.length + 4 {
+    (near, far) = (at - 2, at + 2)
+    mistake = mistake_with(site, Feed { name: "D", at, invert: 0, size, confirmed: true })
+    too_near = link.obstacles.filter(other => {
+      max(edges(other)[0] - far, near - edges(other)[1]) < other.clearance
+    })
+
+    if near < radius or far > link.length - radius {
+      manhole = if near < radius { link.from } else { link.to }
+      expect mistake.starts_with("'D' reaches into or past 'M{manhole}'")
+    } else if too_near.min_by(other => other.at) is some(first) {
+      expect mistake.starts_with("'D' is too near '{first.name}'")
+    } else {
+      expect mistake == "no mistake"
+    }
+  }
 }
