@@ -2,14 +2,14 @@
 // has been forced down may then have to go under a crossing that it would have passed over.
 import ./causes { Cause, Constraint }
 import ./design
-import ./network { Levels, Network, Pipe }
+import ./network { Levels, Network, Pipe, draining_to }
 
-// `arrival` is where the line would arrive without the constraint, if that's a crossing. If it's
-// the cover or a drain, it's where the line would arrive with no crossings at all.
+// A constraint, and where the line would arrive with something taken away.
 pub data Culprit { pipe: Pipe, constraint: Constraint, arrival: Int }
 
 // Takes the line that ends with pipe `last`, which is too low. Returns none if `cause` already
-// names what's to blame.
+// names what's to blame. A crossing comes with the arrival without it, and the cover or a drain
+// with the arrival with no crossings at all.
 pub fn find(
   network: Network,
   inlets: [List<Int>],
@@ -21,14 +21,7 @@ pub fn find(
   if cause.constraint is :cover(_) | :drain(_) and cause.steepened_by is none { return none }
 
   line = draining_to(inlets, last)
-  bare = with_first_crossings(network, line, 0)
-  bare_laid = design.lay_all(bare)
-  arrival = bare_laid[line.size - 1].end
-  if arrival < network.plant_invert {
-    Cause { pipe, constraint, .. } =
-      causes.trace_back(bare, bare.inlets(), bare_laid, line.size - 1)
-    return Culprit { pipe, constraint, arrival }
-  }
+  if named_first(with_first_crossings(network, line, 0)) is some(culprit) { return culprit }
 
   // Put back from upstream, each crossing can only lower the line.
   places = line.flat_map(at => network.pipes[at].crossings.map(crossing => (at, crossing)))
@@ -47,15 +40,12 @@ pub fn find(
   }
 }
 
-// Pipe `last` and all the pipes that drain into it, in the network's order.
-fn draining_to(inlets: [List<Int>], last: Int) -> List<Int> {
-  var found = List<Int>(), waiting: List<Int> = [last]
-  while waiting.pop() is some(at) {
-    found.push(at)
-    waiting.extend(inlets[at])
-  }
-
-  found.sorted()
+// What's named first for a network of just one line, with its arrival, if it's too low.
+pub fn named_first(line: Network) -> Culprit? {
+  (laid, last) = (design.lay_all(line), line.pipes.size - 1)
+  if laid[last].end >= line.plant_invert { return none }
+  Cause { pipe, constraint, .. } = causes.trace_back(line, line.inlets(), laid, last)
+  Culprit { pipe, constraint, arrival: laid[last].end }
 }
 
 // A network of just this line, which keeps only the first `count` of its crossings.
@@ -66,6 +56,5 @@ fn with_first_crossings(network: Network, line: [Int], count: Int) -> Network {
     left -= pipe.crossings.size
   }
 
-  Network.join(pipes, network.plant, network.plant_invert, "")
-    else panic("a line has all of its pipes, in order")
+  network.with_only(pipes)
 }

@@ -389,3 +389,38 @@ test "a drain that's too deep, in a shaft or too near a crossing is refused" wit
     )
   })
 }
+
+test "a line that's too low even with no drains is said to be" with scenarios {
+  input = limits + """
+    manhole A ground 52
+    plant Works ground 51.4 invert 49.8
+    pipe A Works length 60 size 150
+      crossing Gas at 30 top 50.5 size 180
+      drain Cellar at 10 invert 50.3 size 100
+    """
+  stdout = """
+    Sewer to Works
+
+    TOO LOW: the pipe from A reaches Works at 49.559, 0.241 below the inlet at 49.800.
+      Forced down by Gas, at 30.000 along the pipe from A to Works, which has to pass 0.300 under it.
+      Without that crossing, it would arrive at 49.650, 0.150 below the inlet at 49.800.
+      Even with no crossings, it would arrive at 49.650, 0.150 below the inlet at 49.800, forced down by the drain from Cellar, which arrives at 50.300, 10.000 along the pipe from A to Works.
+      Even with no drains, it would arrive at 49.559, 0.241 below the inlet at 49.800, forced down by Gas, at 30.000 along the pipe from A to Works, which has to pass 0.300 under it.
+
+    Run 1: A to Works
+
+    Manhole  Distance  Ground level  Invert in  Invert out  Drop  Trench depth in  Trench depth out
+    A           0.000        52.000          -      50.159     -                -             1.841
+    Works      60.000        51.400     49.559           -     -            1.841                 -
+
+    Pipe        Size (mm)  Length   Fall    Slope  Deepest trench
+    A to Works        150  60.000  0.600  1:100.0           1.841
+
+    Gas at 30.000, top 50.500: the sewer passes under it, 0.300 clear (needs 0.300).
+    Drain from Cellar at 10.000: it arrives at 50.300, 0.091 above the sewer's crown.
+
+    """
+  with_tool(() => {
+    expect run_command("-", input: input) == CommandResult { exit_code: 1, stdout }
+  })
+}

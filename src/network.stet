@@ -190,6 +190,22 @@ pub fn Network.inlets(self) -> List<List<Int>> {
   inlets
 }
 
+// Pipe `last` and all the pipes that drain into it, in the network's order.
+pub fn draining_to(inlets: [List<Int>], last: Int) -> List<Int> {
+  var found = List<Int>(), waiting: List<Int> = [last]
+  while waiting.pop() is some(at) {
+    found.push(at)
+    waiting.extend(inlets[at])
+  }
+
+  found.sorted()
+}
+
+// A network of one line to the same plant.
+pub fn Network.with_only(self, line: [Pipe]) -> Network {
+  Network.join(line, @plant, @plant_invert, "") else panic("a line has all of its pipes, in order")
+}
+
 // Where a pipe is laid: the level of its invert, which is its inside bottom, at each end.
 pub data Levels { start: Int, end: Int }
 

@@ -154,6 +154,29 @@ fn true_reasons(
   found
 }
 
+fn with_drains(site: Site, is_kept: fn(Feed) -> Bool) -> Model {
+  var eased = copy site
+  for edit link in eased.links { link.feeds.retain(is_kept) }
+  Model(eased)
+}
+
+// Every true way to end the reasons with what to pump.
+fn true_advice(expected: Model, last: Int) -> List<List<Text>> {
+  site = expected.site
+  feeds =
+    site.links.filter(link => expected.route(link.from, 0).has(last)).flat_map(link => link.feeds)
+  if feeds.is_empty() { return [[]] }
+
+  bare = with_drains(site, _ => false)
+  if bare.is_too_low(last) {
+    opening = "Even with no drains, it would arrive at {bare.arrival(last)}, forced"
+    return true_reasons(bare, last, last, 0, 0)
+      .map(sentences => [sentences[0].replace("Forced", opening)])
+  }
+
+  [[]]
+}
+
 fn printed_reasons(expected: Model, last: Int) -> List<Text> {
   printed = report.text(Schedule(survey.parse(expected.site.text())))
   lines = printed.lines().map(line => Text(line))
@@ -168,7 +191,10 @@ fn check_reasons(site: Site) {
   for last in expected.last_manholes() {
     reasons = printed_reasons(expected, last)
     if expected.is_too_low(last) {
-      expect true_reasons(expected, last, last, 0, 0).has(reasons)
+      endings = true_advice(expected, last)
+      expect true_reasons(expected, last, last, 0, 0)
+        .flat_map(sentences => endings.map(ending => sentences + ending))
+        .has(reasons)
     } else {
       expect reasons.is_empty()
     }

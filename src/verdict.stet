@@ -2,12 +2,13 @@
 import ./causes { Cause, Constraint, explains }
 import ./culprits { Culprit }
 import ./network { Levels, Network, Pipe }
+import ./pumping { Pumping }
 import ./rules { is_designed }
 import ./units { meters }
 
 // A pipe that ends at the plant. It has a cause only if it's too low, and a culprit as well if
-// something else was the first to make it so.
-pub data Arrival { pipe: Int, level: Int, cause: Cause?, culprit: Culprit? }
+// something else was the first to make it so. It has `pumping` if it's too low and has drains.
+pub data Arrival { pipe: Int, level: Int, cause: Cause?, culprit: Culprit?, pumping: Pumping? }
 
 pub spec fn is_true_of(network: Network, laid: [Levels], arrival: Arrival) -> Bool {
   network.pipes.get(arrival.pipe)?.to == network.plant
@@ -49,7 +50,8 @@ pub fn arrivals(network: Network, laid: [Levels]) -> List<Arrival> {
       none
     }
 
-    found.push(Arrival { pipe: at, level, cause, culprit })
+    advice = if is_too_low { pumping.advise(network, inlets, at) } else { none }
+    found.push(Arrival { pipe: at, level, cause, culprit, pumping: advice })
   }
 
   found
@@ -84,22 +86,30 @@ pub fn Arrival.reasons(self, network: Network) -> List<Text> {
   }
 
   if @culprit is some(culprit) { sentences.append(accuse(network, culprit)) }
+  if @pumping is some(advice) { sentences.append(advise(network, advice)) }
   sentences
 }
 
 fn accuse(network: Network, culprit: Culprit) -> List<Text> {
-  arrival = against_inlet(network, culprit.arrival)
   match culprit.constraint {
-    :cover(_) | :drain(_) => [
-      "Even with no crossings, it would arrive at {arrival}, forced down by "
-        + "{describe(culprit.pipe, culprit.constraint)}.",
-    ]
+    :cover(_) | :drain(_) => [even_with_no("crossings", network, culprit)]
     :crossing(crossing) => [
       "Working downstream, the first crossing to force it too low is {crossing.name}, at "
         + "{place(culprit.pipe, crossing.at())}.",
-      "Without just that one, it would arrive at {arrival}.",
+      "Without just that one, it would arrive at {against_inlet(network, culprit.arrival)}.",
     ]
   }
+}
+
+fn advise(network: Network, advice: Pumping) -> List<Text> {
+  match advice {
+    :futile(culprit) => [even_with_no("drains", network, culprit)]
+  }
+}
+
+fn even_with_no(things: Str, network: Network, culprit: Culprit) -> Text {
+  "Even with no {things}, it would arrive at {against_inlet(network, culprit.arrival)}, forced "
+    + "down by {describe(culprit.pipe, culprit.constraint)}."
 }
 
 fn place(pipe: Pipe, at: Int) -> Text {
