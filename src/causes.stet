@@ -1,4 +1,5 @@
 // Works out which constraint set the level at which a line reaches the plant.
+import ./design { ceiling_from, ceiling_of }
 import ./laying
 import ./network { Crossing, Drain, GroundPoint, Levels, Network, Pipe, lists_inlets }
 import ./rules {
@@ -289,16 +290,10 @@ pub fn arrival_without(
     decreases network.pipes.size - at
     invariant 0 <= at < network.pipes.size and pipe.next == network.pipes[at].next
 
-    ceiling = inlets[at].map(inlet => ceiling_from(network, trial, inlet, at)).min()
-    trial[at] = laying.lay(pipe, ceiling else max_millimeters)
+    trial[at] = laying.lay(pipe, ceiling_of(network, inlets, trial, at))
     at = pipe.next else return trial[at].end
     pipe = network.pipes[at]
   }
-}
-
-// The highest start that one of its inlets allows an outlet.
-fn ceiling_from(network: Network, laid: [Levels], inlet: Int, outlet: Int) -> Int {
-  laid[inlet].end - network.pipes[outlet].least_drop(network.pipes[inlet].size.bore)
 }
 
 // A panic that each caller has to prove it never reaches.

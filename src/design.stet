@@ -54,3 +54,13 @@ pub fn lay_all(network: Network) -> List<Levels> {
 
   laid
 }
+
+// The highest start that all its inlets allow an outlet.
+pub fn ceiling_of(network: Network, inlets: [List<Int>], laid: [Levels], outlet: Int) -> Int {
+  inlets[outlet].map(inlet => ceiling_from(network, laid, inlet, outlet)).min() else max_millimeters
+}
+
+// The highest start that one of its inlets allows an outlet.
+pub fn ceiling_from(network: Network, laid: [Levels], inlet: Int, outlet: Int) -> Int {
+  laid[inlet].end - network.pipes[outlet].least_drop(network.pipes[inlet].size.bore)
+}

@@ -424,3 +424,83 @@ test "a line that's too low even with no drains is said to be" with scenarios {
     expect run_command("-", input: input) == CommandResult { exit_code: 1, stdout }
   })
 }
+
+test "a drain is named as the cause, and each one to pump is listed" with scenarios {
+  input = limits + """
+    step 0.02
+    manhole A ground 52.4
+    manhole B ground 52
+    plant Works ground 51.4 invert 49.3
+    drain School into A invert 49.8 size 150
+    pipe A B length 40 size 150
+      drain Lodge at 30 invert 49.97 size 100
+    pipe B Works length 40 size 150
+      drain Cellar at 10 invert 49.749 size 100
+    """
+  stdout = """
+    Sewer to Works
+
+    TOO LOW: the pipe from B reaches Works at 48.960, 0.340 below the inlet at 49.300.
+      Forced down by the drain from School, which arrives at 49.800 in A.
+      The line is down to 49.380 at B. From there, the flattest permitted slopes take 0.400, and the least drops at manholes take 0.020.
+      To reach the plant, pump the drain from School.
+      To reach the plant, pump the drain from Cellar.
+      It would then arrive at 49.300, level with the inlet.
+
+    Run 1: A to Works
+
+    Manhole  Distance  Ground level  Invert in  Invert out   Drop  Trench depth in  Trench depth out
+    A           0.000        52.400          -      49.780      -                -             2.620
+    B          40.000        52.000     49.380      49.360  0.020            2.620             2.640
+    Works      80.000        51.400     48.960           -      -            2.440                 -
+
+    Pipe        Size (mm)  Length   Fall    Slope  Deepest trench
+    A to B            150  40.000  0.400  1:100.0           2.620
+    B to Works        150  40.000  0.400  1:100.0           2.640
+
+    Drain from School into A: it arrives at 49.800, 0.020 above the outlet.
+    Drain from Lodge at 30.000: it arrives at 49.970, 0.340 above the sewer's crown.
+    Drain from Cellar at 50.000: it arrives at 49.749, 0.339 above the sewer's crown.
+
+    """
+  with_tool(() => {
+    expect run_command("-", input: input) == CommandResult { exit_code: 1, stdout }
+  })
+}
+
+test "a drain that forces the line under a main has to be pumped" with scenarios {
+  input = limits + """
+    manhole A ground 52
+    plant Works ground 51.4 invert 49
+    pipe A Works length 60 size 150
+      drain Cellar at 55 invert 49.75 size 100
+      crossing Gas at 30 top 49.7 size 200
+      drain Lodge at 5 invert 50.45 size 100
+    """
+  stdout = """
+    Sewer to Works
+
+    TOO LOW: the pipe from A reaches Works at 48.739, 0.261 below the inlet at 49.000.
+      Forced down by Gas, at 30.000 along the pipe from A to Works, which has to pass 0.300 under it.
+      Without that crossing, it would arrive at 49.550, 0.550 above the inlet at 49.000.
+      To reach the plant, pump the drain from Lodge.
+      It would then arrive at 49.517, 0.517 above the inlet at 49.000.
+
+    Run 1: A to Works
+
+    Manhole  Distance  Ground level  Invert in  Invert out  Drop  Trench depth in  Trench depth out
+    A           0.000        52.000          -      49.339     -                -             2.661
+    Works      60.000        51.400     48.739           -     -            2.661                 -
+
+    Pipe        Size (mm)  Length   Fall    Slope  Deepest trench
+    A to Works        150  60.000  0.600  1:100.0           2.661
+
+    Gas at 30.000, top 49.700: the sewer passes under it, 0.300 clear (needs 0.300).
+    Drain from Lodge at 5.000: it arrives at 50.450, 1.011 above the sewer's crown.
+    Drain from Cellar at 55.000: it arrives at 49.750, 0.811 above the sewer's crown.
+
+    """
+  with_tool(() => {
+    expect run_command("-", input: input) == CommandResult { exit_code: 1, stdout }
+  })
+}

@@ -201,6 +201,10 @@ pub fn draining_to(inlets: [List<Int>], last: Int) -> List<Int> {
   found.sorted()
 }
 
+pub fn Network.push_drain(edit self, at: Int, drain: Drain) { @pipes[at].drains.push(drain) }
+
+pub fn Network.pop_drain(edit self, at: Int) { _ = @pipes[at].drains.pop() }
+
 // A network of one line to the same plant.
 pub fn Network.with_only(self, line: [Pipe]) -> Network {
   Network.join(line, @plant, @plant_invert, "") else panic("a line has all of its pipes, in order")

@@ -174,7 +174,18 @@ fn true_advice(expected: Model, last: Int) -> List<List<Text>> {
       .map(sentences => [sentences[0].replace("Forced", opening)])
   }
 
-  [[]]
+  text = site.text()
+  var kept = List<Feed>(), sentences = List<Text>()
+  for feed in feeds.sorted_by(feed => text.cut_text("drain {feed.name} ").0.size) {
+    if with_drains(site, other => other == feed or kept.has(other)).is_too_low(last) {
+      sentences.push("To reach the plant, pump the drain from {feed.name}.")
+    } else {
+      kept.push(feed)
+    }
+  }
+
+  served = with_drains(site, other => kept.has(other))
+  [sentences + ["It would then arrive at {served.arrival(last)}."]]
 }
 
 fn printed_reasons(expected: Model, last: Int) -> List<Text> {
@@ -212,6 +223,41 @@ fn with_inlet_missed(site: Site, seed: u64) -> Site {
   lowest = Model(site).line(1).end
   highest = with_only(site, _ => false).line(1).end
   Site { ..site, invert: lowest + 1 + Int(seed % u64(highest - lowest + 1)) }
+}
+
+// Moves the inlet to where the first line reaches it with no drains, and mostly not with them all.
+fn with_pumps_needed(site: Site, seed: u64) -> Site {
+  lowest = Model(site).line(1).end
+  highest = with_drains(site, _ => false).line(1).end
+  Site { ..site, invert: highest - Int(seed % u64(highest - lowest + 1)) }
+}
+
+test "the drains to pump are those that the model leaves out, in the same order" (seed: u64) {
+  check_reasons(with_pumps_needed(random_site(seed, :tiny_fed), seed))
+}
+
+// What the program says of the first line, once these drains are struck out of the survey.
+fn verdict_without(site: Site, names: [Text]) -> List<Text> {
+  kept = site.text()
+    .lines()
+    .map(line => Text(line))
+    .filter(line => not names.any(name => line.starts_with("drain {name} ")))
+  Schedule { network, arrivals, .. } = Schedule(survey.parse(kept.join("\n")))
+  arrival = arrivals.first_where(other => network.pipes[other.pipe].from.name == "M1")
+    else panic("the first link ends at the plant")
+  [arrival.headline(network)] + arrival.reasons(network)
+}
+
+test "the line drains without the drains to pump, and not with any one of them" (seed: u64) {
+  site = with_pumps_needed(random_site(seed, :tiny_fed), seed)
+  pumped = verdict_without(site, []).filter_map(sentence => {
+    sentence.cut_text("pump the drain from ").1.map(name => Text(name.trim_suffix(".")))
+  })
+
+  expect verdict_without(site, pumped)[0].starts_with("DRAINS BY GRAVITY")
+  for name in pumped {
+    expect verdict_without(site, pumped.filter(other => other != name))[0].starts_with("TOO LOW")
+  }
 }
 
 fn mentions(reasons: [Text], other: Obstacle) -> Bool {

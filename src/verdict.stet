@@ -104,6 +104,9 @@ fn accuse(network: Network, culprit: Culprit) -> List<Text> {
 fn advise(network: Network, advice: Pumping) -> List<Text> {
   match advice {
     :futile(culprit) => [even_with_no("drains", network, culprit)]
+    :needed(drains, arrival) => drains.map(
+      drain => "To reach the plant, pump the drain from {drain.name}."
+    ) + ["It would then arrive at {against_inlet(network, arrival)}."]
   }
 }
 
