@@ -1,5 +1,5 @@
 // Collects SVG shapes. Coordinates are pixels from the top left, and a style is a class in
-// style.html.
+// style.html or drain-style.html.
 import markup
 import unicode
 
@@ -89,13 +89,21 @@ pub fn Canvas.place(edit self, other: Canvas, corner: Point) {
 }
 
 const style_sheet: Html = embed "style.html"
+const drain_style_sheet: Html = embed "drain-style.html"
 
-pub fn Canvas.svg(self, title: Str, least_width: F64, height: F64) -> Text {
+pub fn Canvas.svg(
+  self,
+  title: Str,
+  least_width: F64,
+  height: F64,
+  has_drains: Bool = false,
+) -> Text {
+  drain_styles: Html = if has_drains { drain_style_sheet } else { "" }
   width = number(max(least_width, @right + 16.0))
   document: Html = """
     <svg xmlns='http://www.w3.org/2000/svg' width='{width}' height='{number(height)}' viewBox='0 0 {width} {number(height)}'>
     <title>{title}</title>
-    {style_sheet}<rect class='paper' width='100%' height='100%'/>
+    {style_sheet}{drain_styles}<rect class='paper' width='100%' height='100%'/>
     {@shapes}</svg>
 
     """

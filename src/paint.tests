@@ -8,11 +8,12 @@ data Declaration { selector: Text, property: Text, value: Text }
 
 // Each one overrides those before it, so an element's come before a class's.
 fn read_declarations(svg: Str) -> List<Declaration> {
-  [_, after] = svg.split_text("<style>").list() else panic("a sheet has one plain <style>")
+  css = svg.split_text("<style").list()[1..].map(after => {
+    Text((after.strip_prefix(">") else panic("a <style> isn't plain")).cut_text("</style>").0)
+  })
+
   var found = List<Declaration>()
-  for rule in without_comments(after.cut_text("</style>").0)
-      .split('}')
-      .filter(rule => not rule.is_blank()) {
+  for rule in without_comments(css.join("")).split('}').filter(rule => not rule.is_blank()) {
     (head, some(body)) = rule.cut('{') else panic("that isn't a rule")
     selector = head.trim()
     if not selector.trim_prefix(".").bytes.all(byte => byte.is_letter() or byte == '-') {
@@ -145,7 +146,7 @@ fn is_inside(spot: Point, shape: Shape) -> Bool {
 fn has_to_show(shape: Shape) -> Bool {
   shape.element == "text"
     or shape.style is "crossing" | "pipe" | "branch" | "drop" | "arrow" | "manhole" | "lid"
-      | "blame"
+      | "blame" | "drain" | "connection"
 }
 
 // The styles of the shapes that have to show, but somewhere have neither a fill nor an outline that

@@ -34,6 +34,7 @@ fn Panel.levels(self) -> List<Int> {
   levels.append(@stations.filter_map(station => station.plant_invert))
   for span in @spans {
     for point in span.pipe.ground() { levels.push(point.level) }
+    for drain in span.pipe.drains { levels.push(drain.arrival + drain.bore) }
     for crossing in span.pipe.crossings {
       levels.extend([crossing.top + crossing.clearance, crossing.bottom() - crossing.clearance])
     }

@@ -2,7 +2,7 @@
 import ./canvas { Canvas, Point }
 import ./flags { Flag }
 import ./layout { Layout, margin }
-import ./network { Crossing }
+import ./network { Crossing, Drain }
 import ./panels { Panel }
 import ./runs { Span, Station }
 import ./schedule { Blamed }
@@ -10,6 +10,9 @@ import ./units { meters }
 
 // Manholes are symbols. To scale, they would be a few pixels wide.
 const manhole_radius = 6.0
+
+// A drain is wider than a manhole or a small crossing, so that it shows beside either.
+const least_drain_radius = 7.5
 
 const inlet_label_height = 28.0
 
@@ -42,6 +45,10 @@ pub fn draw(edit canvas: Canvas, layout: Layout, panel: Panel, blamed: Blamed, t
 
   for span in panel.spans { profile.draw_pipe(edit canvas, span) }
   for station in panel.stations { profile.draw_manhole(edit canvas, station) }
+  for span in panel.spans {
+    for drain in span.pipe.drains { profile.draw_drain(edit canvas, span, drain) }
+  }
+
   for span in panel.spans {
     for (at, level) in contacts(span, blamed) {
       canvas.ellipse("blame", profile.point(span.distance + at, level), 13.0, 13.0)
@@ -86,6 +93,11 @@ fn flags_of(layout: Layout, panel: Panel, blamed: Blamed) -> List<Flag> {
     for crossing in span.pipe.crossings {
       x = layout.x(panel, span.distance + crossing.at())
       found.push(Flag { x, level: crossing.top, text: crossing.name, style: "service" })
+    }
+
+    for drain in span.pipe.drains {
+      x = layout.x(panel, span.distance + drain.distance())
+      found.push(Flag { x, level: drain.arrival + drain.bore, text: drain.name, style: "served" })
     }
 
     for (at, level) in contacts(span, blamed) {
@@ -134,6 +146,22 @@ fn Profile.draw_pipe(self, edit canvas: Canvas, span: Span) {
     @point(far, end + bore),
     @point(near, start + bore),
   ])
+}
+
+// Its mouth rests on its arrival. A line runs down to the crown, or in a manhole, to the outlet.
+fn Profile.draw_drain(self, edit canvas: Canvas, span: Span, drain: Drain) {
+  Point { x, y } = @point(span.distance + drain.distance(), drain.arrival)
+  sewer = if drain.at is some(at) {
+    fall_so_far = @layout.height(span.levels.fall()) * F64(at) / F64(span.pipe.length)
+    @y(span.levels.start + span.pipe.size.bore) + fall_so_far
+  } else {
+    @y(span.levels.start)
+  }
+
+  x_radius = max(F64(drain.half_width()) * @layout.pixels_per_millimeter, least_drain_radius)
+  y_radius = max(@layout.height(drain.bore) / 2.0, 3.0)
+  canvas.vertical("connection", x, y, sewer)
+  canvas.ellipse("drain", Point { x, y: y - y_radius }, x_radius, y_radius)
 }
 
 data Symbol { center: Point, x_radius: F64, y_radius: F64 }

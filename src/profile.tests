@@ -1,10 +1,10 @@
 import ./canvas { Font }
 import ./causes { Constraint }
-import ./model { Model, edges, ground_at, in_meters, manhole_number, surface }
+import ./model { Model, arrival_of, edges, ground_at, in_meters, manhole_number, surface }
 import ./panels
 import ./schedule { Schedule }
 import ./shapes { Drawing, Page, Shape, draw_site, texts_of }
-import ./sites { Gauge, Kind, Link, Obstacle, Site, random_site }
+import ./sites { Feed, Gauge, Kind, Link, Obstacle, Site, random_site }
 import ./survey
 
 // Draws a pipe of 50 m under level ground at 10 m, which is at y = 100. At these scales, a
@@ -221,10 +221,41 @@ fn check_crossings(expected: Model, panel: Drawing, ruler: Ruler) {
   expect symbols.size == count and boxes.size == count
 }
 
+fn check_drains(expected: Model, panel: Drawing, ruler: Ruler) {
+  (symbols, connections) = (outlines(panel, "drain"), outlines(panel, "connection"))
+  var near = 0, count = 0
+  for from in panel.pipes() {
+    line = expected.line(from)
+    for feed in line.link.feeds {
+      at = feed.at else 0
+      mouth = ruler.point(near + at, arrival_of(feed))
+      expect is_labeled(panel, feed.name, ruler.point(near + at, arrival_of(feed) + feed.size))
+
+      // It's to scale, but at least 15 pixels by 6.
+      radius = max(F64((feed.size + 1) / 2) * ruler.across, 7.5)
+      top = mouth.y - max(F64(feed.size) * ruler.up, 6.0)
+      corners = [Point { x: mouth.x - radius, y: top }, Point { x: mouth.x + radius, y: mouth.y }]
+      expect symbols.any(points => are_near(points, corners))
+      expect panel.shapes.all(shape => shape.style != "small served" or shape.points[0].y < top)
+
+      invert = F64(line.start * (line.link.length - at) + line.end * at) / F64(line.link.length)
+      sewer = if feed.at is none { invert } else { invert + F64(line.link.gauge.bore) }
+      foot = Point { x: mouth.x, y: mouth.y + (F64(arrival_of(feed)) - sewer) * ruler.up }
+      expect connections.any(points => are_near(points, [mouth, foot]))
+    }
+
+    near += line.link.length
+    count += line.link.feeds.size
+  }
+
+  expect symbols.size == count and connections.size == count
+}
+
 test "everything is drawn where its figures put it, at the scale that the sheet states" (
   seed: u64,
 ) {
-  (expected, page) = draw_site(random_site(seed, each(Kind.tiny, :full_size)))
+  (expected, page) =
+    draw_site(random_site(seed, each(Kind.tiny, :full_size, :tiny_fed, :full_size_fed)))
   for panel in page.drawings {
     ruler = ruler_for(expected, page, panel)
     grid = grid_levels(panel).map(level => ruler.point(length_of(expected, panel), level))
@@ -232,6 +263,7 @@ test "everything is drawn where its figures put it, at the scale that the sheet 
     check_pipes(expected, panel, ruler)
     check_manholes(expected, panel, ruler)
     check_crossings(expected, panel, ruler)
+    check_drains(expected, panel, ruler)
   }
 }
 
@@ -383,4 +415,11 @@ test "on a long run, a cable isn't hidden by a manhole or a main that's 2 m away
   cable = Obstacle { name: "Cable", at: 2000, top: 9400, size: 100, width: 100, clearance: 300 }
   main = Obstacle { name: "Main", at: 4000, top: 9700, size: 700, width: 700, clearance: 300 }
   check_crossings_show(long_run([cable, main, Obstacle { ..cable, at: 83_000 }]))
+}
+
+test "on a long run, a cable isn't hidden by a drain that's beside it" {
+  cable = Obstacle { name: "Cable", at: 9000, top: 9400, size: 100, width: 100, clearance: 300 }
+  var site = long_run([cable])
+  site.links[6].feeds = [Feed { name: "Shop", at: 9500, invert: each(9200, 9600), size: 300 }]
+  check_crossings_show(site)
 }

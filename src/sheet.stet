@@ -22,9 +22,15 @@ pub fn svg(schedule: Schedule) -> Text {
     "muted",
   )
   sheet.draw_verdicts(schedule)
-  sheet.draw_key()
+  has_drains = schedule.network.pipes.any(pipe => not pipe.drains.is_empty())
+  sheet.draw_key(has_drains)
   sheet.draw_panels(all_panels, schedule.blamed())
-  sheet.canvas.svg(schedule.network.title, sheet.layout.edge() + margin, sheet.y + margin)
+  sheet.canvas.svg(
+    schedule.network.title,
+    sheet.layout.edge() + margin,
+    sheet.y + margin,
+    has_drains,
+  )
 }
 
 // Writes one line at the left margin.
@@ -55,15 +61,17 @@ table KeyEntry | label: Str      | is_line: Bool {
   ground       | "Ground"        | true
   cover        | "Least cover"   | true
   pipe         | "Sewer"         | false
+  drain        | "Drain"         | false
   crossing     | "Cable or main" | false
   clearance    | "Its clearance" | false
 }
 
 // Each entry's name is the style that it explains.
-fn Sheet.draw_key(edit self) {
+fn Sheet.draw_key(edit self, has_drains: Bool) {
   @y += 24.0
   var x = margin
   for entry in KeyEntry.all {
+    if entry is :drain and not has_drains { continue }
     if entry.is_line {
       @canvas.horizontal(entry.name, x, x + 24.0, @y)
     } else {

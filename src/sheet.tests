@@ -7,6 +7,8 @@ import ./survey
 
 const mill_lane: Str = embed "../examples/mill-lane.txt"
 
+const school = "drain School at 10 invert 51.2 size 150"
+
 fn sheet_of(text: Str) -> Text { svg(Schedule(survey.parse(text))) }
 
 // The sheet's texts in order, with a bar after each.
@@ -49,6 +51,12 @@ test "a long run is cut into even parts, which share a manhole" {
   expect written.contains("|Run 1: M0 to M11 (part 2 of 2)|")
   expect written.contains("|Manhole|M0|M1|M2|M3|M4|M5|Distance|")
   expect written.contains("|Manhole|M5|M6|M7|M8|M9|M10|M11|Distance|50.000|")
+}
+
+test "the key and the styles have drains only if the survey does" {
+  expect texts(sheet_of(mill_lane + school)).contains("|Sewer|Drain|Cable or main|")
+  expect texts(sheet_of(mill_lane)).contains("|Sewer|Cable or main|")
+  expect not sheet_of(mill_lane).contains(".drain")
 }
 
 test "a name can't add markup" {
@@ -155,7 +163,9 @@ test "every crossing, pipe, manhole, ring and text stands out from what's behind
 }
 
 // This has every kind of shape that has to show.
-fn low_sheet() -> Text { sheet_of(mill_lane.replace("invert 48.20", "invert 48.60")) }
+fn low_sheet() -> Text {
+  sheet_of(mill_lane.replace("invert 48.20", "invert 48.60") + school)
+}
 
 fn restyled(sheet: Str, class: Str, settings: Str) -> Text {
   sheet.replace("</style>", ".{class} \{ {settings} }\n</style>")
@@ -176,7 +186,8 @@ test "a style that leaves something unpainted is caught" {
     "opacity: 0.05",
   )
   for class in [
-    "crossing", "pipe", "branch", "manhole", "blame", "ink", "service", "water", "bad",
+    "crossing", "pipe", "branch", "manhole", "blame", "ink", "service", "water", "bad", "drain",
+    "connection", "served",
   ] {
     expect is_unseen(restyled(sheet, class, settings), class)
   }
@@ -190,6 +201,8 @@ test "a style that gives something the color of what's behind it, or nearly, is 
     ("pipe", "soil"),
     ("manhole", "soil"),
     ("blame", "soil"),
+    ("drain", "soil"),
+    ("connection", "soil"),
     ("branch", "manhole"),
     ("service", "paper"),
     ("muted", "stripe"),
