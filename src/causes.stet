@@ -210,7 +210,7 @@ proof fn lower_hits_it_too(pipe: Pipe, start: Int, end: Int, crossing: Crossing)
 // Whether other levels are under all that a pipe at `levels` is under.
 spec fn is_low_enough(pipe: Pipe, levels: Levels, start: Int, end: Int) -> Bool {
   is_covered(pipe, start, end)
-    and picks_up_all(pipe, start, end)
+    and picks_up_all(pipe, start, end, pipe.drains)
     and every crossing in pipe.crossings {
       if passes_under(pipe, levels.start, levels.end, crossing) {
         passes_under(pipe, start, end, crossing)

@@ -1,7 +1,8 @@
 // Finds the shallowest levels for one pipe.
 import ./network { Crossing, Drain, GroundPoint, Levels, Pipe }
 import ./rules {
-  is_above, is_acceptable, is_below, is_clear, is_covered, misses, picks_up, picks_up_all,
+  has_permitted_slope, is_above, is_acceptable, is_below, is_clear, is_covered, misses, picks_up,
+  picks_up_all,
 }
 import ./units { Distance, max_millimeters }
 
@@ -25,39 +26,74 @@ pub fn lay(pipe: Pipe, ceiling: Int) -> Levels {
     }
   }
 
+  // The search tries each drain at each fall, so it's given only those that turn out to matter.
+  var binding = List<Drain>()
+  loop {
+    decreases pipe.drains.count(drain => not binding.has(drain))
+    invariant every drain in binding { pipe.drains.has(drain) }
+
+    levels = lay_under(pipe, ceiling, binding)
+    tightest = pipe.drains.min_by(drain => highest_start_under_drain(pipe, levels.fall(), drain))
+      else return levels
+    if is_under_drain(pipe, levels.start, levels.fall(), tightest) { return levels }
+    binding.push(tightest)
+  }
+}
+
+spec fn suits(pipe: Pipe, start: Int, end: Int, drains: [Drain]) -> Bool {
+  has_permitted_slope(pipe, start, end)
+    and is_clear(pipe, start, end)
+    and picks_up_all(pipe, start, end, drains)
+}
+
+// Lays a pipe as if these were its only drains.
+fn lay_under(pipe: Pipe, ceiling: Int, drains: [Drain]) -> Levels {
+  proved require ceiling >= -max_level
+  claim terminates
+  claim never panics
+  claim result.end >= min(ceiling, 0) - max_descent and result.start <= max_millimeters
+  claim result.start <= ceiling and suits(pipe, result.start, result.end, drains)
+  claim 0 < result.start - result.end <= max_millimeters
+  claim every start: Int, end: Int {
+    if start <= ceiling and suits(pipe, start, end, drains) {
+      end < result.end or (end == result.end and start <= result.start)
+    }
+  }
+
   least_fall = pipe.size.flattest.least_fall(pipe.length)
   greatest_fall = pipe.size.steepest.greatest_fall(pipe.length)
   top = min(ceiling, pipe.from.ground - pipe.cover - pipe.height())
 
-  var best = highest_with_fall(pipe, top_under_drains(pipe, top, least_fall), least_fall)
+  var best = highest_with_fall(pipe, top_under(pipe, top, least_fall, drains), least_fall)
   for fall in least_fall + 1..greatest_fall + 1 {
     invariant every start: Int, end: Int {
       if start <= top
           and least_fall <= start - end < fall
           and is_clear(pipe, start, end)
-          and picks_up_all(pipe, start, end) {
+          and picks_up_all(pipe, start, end, drains) {
         end < best.end or (end == best.end and start <= best.start)
       }
     }
 
-    highest = top_under_drains(pipe, top, fall)
-    if highest - fall < best.end { break }  // This fall and all greater ones would end lower.
-    levels = highest_with_fall(pipe, highest, fall)
+    if top - fall < best.end { break }  // This fall and all greater ones would end lower.
+    levels = highest_with_fall(pipe, top_under(pipe, top, fall, drains), fall)
     if levels.end >= best.end { best = levels }
   }
 
   best
 }
 
-// Lowers a pipe with this fall from `top` until all its drains can fall in, and returns its start.
-fn top_under_drains(pipe: Pipe, top: Int, fall: Distance) -> Int {
+// Lowers a pipe with this fall from `top` until these drains can fall in, and returns its start.
+fn top_under(pipe: Pipe, top: Int, fall: Distance, drains: [Drain]) -> Int {
   claim min(top, -3 * max_millimeters) <= result <= top
   claim every start: Int, end: Int {
-    if start <= top and start - end == fall { picks_up_all(pipe, start, end) == (start <= result) }
+    if start <= top and start - end == fall {
+      picks_up_all(pipe, start, end, drains) == (start <= result)
+    }
   }
 
   var start = top
-  for drain in pipe.drains {
+  for drain in drains {
     start = min(start, highest_start_under_drain(pipe, fall, drain))
   }
 

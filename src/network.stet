@@ -201,7 +201,11 @@ pub fn draining_to(inlets: [List<Int>], last: Int) -> List<Int> {
   found.sorted()
 }
 
-pub fn Network.push_drain(edit self, at: Int, drain: Drain) { @pipes[at].drains.push(drain) }
+pub fn Network.push_drain(edit self, at: Int, drain: Drain) {
+  require 0 <= at < @pipes.size and drain.distance() <= @pipes[at].length
+
+  @pipes[at].drains.push(drain)
+}
 
 pub fn Network.pop_drain(edit self, at: Int) { _ = @pipes[at].drains.pop() }
 

@@ -64,14 +64,14 @@ pub spec fn picks_up(pipe: Pipe, start: Int, end: Int, drain: Drain) -> Bool {
   }
 }
 
-pub spec fn picks_up_all(pipe: Pipe, start: Int, end: Int) -> Bool {
-  every drain in pipe.drains { picks_up(pipe, start, end, drain) }
+pub spec fn picks_up_all(pipe: Pipe, start: Int, end: Int, drains: [Drain]) -> Bool {
+  every drain in drains { picks_up(pipe, start, end, drain) }
 }
 
 pub spec fn is_acceptable(pipe: Pipe, start: Int, end: Int) -> Bool {
   has_permitted_slope(pipe, start, end)
     and is_clear(pipe, start, end)
-    and picks_up_all(pipe, start, end)
+    and picks_up_all(pipe, start, end, pipe.drains)
 }
 
 // Whether a pipe that starts at `start` is low enough to follow an inlet that ends at `end`.

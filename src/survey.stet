@@ -252,9 +252,15 @@ fn Survey.join_drains(edit self) {
     edit pipe = @pipes[outlet]
     check_on_plan(pipe, drain)
     if not is_confirmed { check_arrival(pipe, drain) }
-    position = pipe.drains.partition_point(other => other.distance() <= drain.distance())
-    pipe.drains.insert(position, drain)
+    insert_in_order(edit pipe, drain)
   }
+}
+
+fn insert_in_order(edit pipe: Pipe, drain: Drain) {
+  require drain.distance() <= pipe.length
+
+  position = pipe.drains.partition_point(other => other.distance() <= drain.distance())
+  pipe.drains.insert(position, drain)
 }
 
 fn check_on_plan(pipe: Pipe, drain: Drain) {

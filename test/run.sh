@@ -45,6 +45,55 @@ expect_text 'reaches M0 at 6.799'
 town 0 | expect_exit 1 "every pipe to the plant"
 [ "$(grep -c 'Forced down by Gas' report)" = 10000 ]
 
+# Prints a line of 500 pipes under level ground, which arrives at -491.2 unless the plant's ground
+# is lower. The arguments are the plant's levels, and awk that prints the lines after pipe i.
+street() {
+  printf 'cover 1\nclearance 0.3\nsize 200 flattest 1:100 steepest 1:10\nplant M0 %s\n' "$1"
+  awk "function drain(k, joint, millimeters) {
+    print \"drain D\" k, joint, \"invert\", millimeters \"e-3 size 100 confirmed\"
+  }
+  BEGIN { for (i = 1; i <= 500; i++) {
+    print \"manhole M\" i \" ground 10\"
+    print \"pipe M\" i \" M\" (i - 1) \" length 100 size 200\"
+    $2
+  } }"
+}
+
+# Checks how many drains have to be pumped, and that finding them takes under ten seconds.
+expect_pumps() {
+  began=$(date +%s)
+  expect_exit 1 "$2"
+  [ $(($(date +%s) - began)) -lt 10 ] || { echo "$2: took ten seconds or more"; exit 1; }
+  [ "$(grep -c 'pump the drain' report)" = "$1" ] || { echo "$2: expected $1 pumps"; exit 1; }
+}
+
+street 'ground 10 invert -493.1' 'for (k = 4 * i - 3; k <= 4 * i; k++) drain(k, "into M500", 8800 - k)' |
+  expect_pumps 100 "2,000 drains that each lower the whole line"
+expect_text 'It would then arrive at -493.100, level with the inlet.'
+
+street 'ground 10 invert -880' '
+  print "crossing Gas at 50 top", (7950 - 1800 * (500 - i)) "e-3 size 200 confirmed"
+  for (k = 4 * i - 3; k <= 4 * i; k++) drain(k, "into M500", 8700)' |
+  expect_pumps 2000 "2,000 drains that each force the line under every crossing"
+
+street 'ground -498 invert -499.2' '
+  if (i == 1) for (k = 1; k < 2000; k++) drain(k, "at 10", -492000 - k)
+  if (i == 1) drain(2000, "at 90", -503000)' |
+  expect_pumps 1 "2,000 drains on one steep pipe"
+
+expect_exit 1 "the deepest drains" <<END
+cover 0
+step 10000
+size 10000000 flattest 1:1 steepest 1:1
+manhole A ground 10000
+plant B ground 10000 invert -10000
+pipe A B length 10000 size 10000000
+drain X into A invert -10000 size 10000000 length 10000 slope 1:1 confirmed
+drain Y at 0.001 invert -10000 size 1 length 10000 slope 1:1 confirmed
+END
+expect_text 'reaches B at -40000.000'
+expect_text 'It would then arrive at -10000.000, level with the inlet.'
+
 expect_exit 0 "the longest and steepest pipe" <<END
 cover 0
 size 1 flattest 1:1000000 steepest 1:1
