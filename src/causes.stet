@@ -254,6 +254,8 @@ fn last_broken(pipe: Pipe, levels: Levels, start: Int, fall: Distance) -> Constr
     return :cover(point)
   }
 
+  prove if last_crossing is none { last_point is none and last_drain is none }
+
   :crossing(try last_crossing)
 }
 

@@ -2,7 +2,7 @@
 import ./causes { Cause, explains, runs_flat, stays_under }
 import ./design { lay_all }
 import ./figures { SpanFigure, StationFigure }
-import ./network { Crossing, GroundPoint, Levels, Network, Pipe }
+import ./network { Crossing, Drain, GroundPoint, Levels, Network, Pipe }
 import ./rules {
   can_lay, has_permitted_slope, is_above, is_acceptable, is_below, is_covered_at, is_shallowest,
   is_under_inlets, keeps_limits, misses, passes_under, scaled_invert,
@@ -27,6 +27,21 @@ pub proof fn no_outlet_is_above_an_inlet(network: Network, inlet: Size, outlet: 
   }
 
   prove network.pipes[inlet].next == outlet
+}
+
+// Between manholes, both sides are multiplied by the pipe's length.
+pub proof fn every_drain_can_fall_in(network: Network, position: Size, drain: Drain) {
+  require position < network.pipes.size and network.pipes[position].drains.has(drain)
+
+  spec pipe = network.pipes[position]
+  spec levels = lay_all(network)[position]
+  claim if drain.at is some(at) {
+    (levels.start + pipe.size.bore) * (pipe.length - at) + (levels.end + pipe.size.bore) * at
+      <= drain.arrival * pipe.length
+  } else {
+    levels.start + pipe.step <= drain.arrival
+      and (not pipe.matches_crowns or levels.start + pipe.size.bore <= drain.arrival + drain.bore)
+  }
 }
 
 // The rules only look at the points where the ground is known. This covers all the way between
