@@ -201,13 +201,28 @@ pub fn draining_to(inlets: [List<Int>], last: Int) -> List<Int> {
   found.sorted()
 }
 
+// Whether the networks differ only in that pipe `at` has one more drain in the second.
+pub spec fn adds_drain(before: Network, after: Network, at: Int, drain: Drain) -> Bool {
+  0 <= at < before.pipes.size
+    and after.pipes.size == before.pipes.size
+    and after.plant_invert == before.plant_invert
+    and after.pipes[at].drains == before.pipes[at].drains + [drain]
+    and Pipe { ..after.pipes[at], drains: [] } == Pipe { ..before.pipes[at], drains: [] }
+    and every other, pipe in after.pipes { other == at or pipe == before.pipes[other] }
+}
+
 pub fn Network.push_drain(edit self, at: Int, drain: Drain) {
   require 0 <= at < @pipes.size and drain.distance() <= @pipes[at].length
+  claim adds_drain(old self, self, at, drain)
 
   @pipes[at].drains.push(drain)
 }
 
-pub fn Network.pop_drain(edit self, at: Int) { _ = @pipes[at].drains.pop() }
+pub fn Network.pop_drain(edit self, at: Int) -> Drain {
+  claim adds_drain(self, old self, at, result)
+
+  @pipes[at].drains.pop() else panic("the pipe has a drain")
+}
 
 // A network of one line to the same plant.
 pub fn Network.with_only(self, line: [Pipe]) -> Network {

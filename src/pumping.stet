@@ -1,7 +1,9 @@
 // Works out which drains have to be pumped, for a line that's too low to reach the plant.
 import ./culprits { Culprit }
-import ./network { Drain, Network, draining_to }
-import ./trials { Trial }
+import ./design
+import ./network { Drain, Levels, Network, Pipe, draining_to }
+import ./rules { could_serve, reaches_plant }
+import ./trials { Trial, asks_only_that_drain }
 
 pub type Pumping =
   | futile(Culprit)                            // The line is too low even with no drains.
@@ -28,12 +30,56 @@ pub fn advise(network: Network, inlets: [List<Int>], last: Int) -> Pumping? {
   :needed(pumped.map(joint => joint.drain), arrival)
 }
 
+// Whether these levels reach the plant, and pick up each of these drains that isn't pumped.
+spec fn serves(bare: Network, laid: [Levels], joints: [Joint], pumped: [Joint]) -> Bool {
+  reaches_plant(bare, laid) and every joint in joints {
+    pumped.has(joint) or could_serve(bare, laid, joint.pipe, joint.drain)
+  }
+}
+
 // Puts drains back in this order. Returns those that are left out, and the arrival with the rest.
 fn choose(bare: Network, joints: [Joint]) -> (List<Joint>, Int) {
-  var trial = Trial(bare), pumped = List<Joint>()
-  for joint in joints {
-    if not trial.put_back(joint.pipe, joint.drain) { pumped.push(joint) }
+  proved require reaches_plant(bare, design.lay_all(bare))
+
+  // Without the drains to pump, the line reaches the plant, at the level that's given.
+  claim any laid: [Levels] {
+    serves(bare, laid, joints, result.0) and laid[laid.size - 1].end == result.1
   }
+
+  // No such levels arrive higher, or pick up any one of those drains.
+  claim every laid: [Levels] {
+    if serves(bare, laid, joints, result.0) {
+      laid[laid.size - 1].end <= result.1
+        and every joint in result.0 { not could_serve(bare, laid, joint.pipe, joint.drain) }
+    }
+  }
+
+  var trial = Trial(bare), pumped = List<Joint>()
+  for count, joint in joints {
+    invariant every laid: [Levels] {
+      reaches_plant(trial.line, laid) == serves(bare, laid, joints[..count], pumped)
+    }
+
+    invariant every laid: [Levels] {
+      if reaches_plant(trial.line, laid) {
+        every other in pumped { not could_serve(bare, laid, other.pipe, other.drain) }
+      }
+    }
+
+    invariant every laid: [Levels], at: Int, drain: Drain {
+      could_serve(trial.line, laid, at, drain) == could_serve(bare, laid, at, drain)
+    }
+
+    spec before = trial.line
+    prove serves(bare, trial.laid, joints[..count], pumped)
+    if trial.put_back(joint.pipe, joint.drain) {
+      proof asks_only_that_drain(before, trial.line, joint.pipe, joint.drain)
+    } else {
+      pumped.push(joint)
+    }
+  }
+
+  prove serves(bare, trial.laid, joints, pumped)
 
   (pumped, trial.arrival())
 }

@@ -111,3 +111,15 @@ pub spec fn is_shallowest(network: Network, laid: [Levels], at: Int) -> Bool {
 pub spec fn is_designed(network: Network, laid: [Levels]) -> Bool {
   keeps_limits(network, laid) and every at in 0..laid.size { is_shallowest(network, laid, at) }
 }
+
+// Whether these levels keep all the limits of a network of one line, including the plant's level.
+pub spec fn reaches_plant(line: Network, laid: [Levels]) -> Bool {
+  keeps_limits(line, laid) and laid.size > 0 and laid[laid.size - 1].end >= line.plant_invert
+}
+
+// Whether a drain could fall into pipe `at`, which needn't have it yet.
+pub spec fn could_serve(line: Network, laid: [Levels], at: Int, drain: Drain) -> Bool {
+  0 <= at < laid.size
+    and laid.size == line.pipes.size
+    and picks_up(line.pipes[at], laid[at].start, laid[at].end, drain)
+}
