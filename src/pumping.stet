@@ -56,8 +56,13 @@ fn choose(bare: Network, joints: [Joint]) -> (List<Joint>, Int) {
 
   var trial = Trial(bare), pumped = List<Joint>()
   for count, joint in joints {
+    // The trial's line has just the drains that have been kept so far.
     invariant every laid: [Levels] {
-      reaches_plant(trial.line, laid) == serves(bare, laid, joints[..count], pumped)
+      if reaches_plant(trial.line, laid) { serves(bare, laid, joints[..count], pumped) }
+    }
+
+    invariant every laid: [Levels] {
+      if serves(bare, laid, joints[..count], pumped) { reaches_plant(trial.line, laid) }
     }
 
     invariant every laid: [Levels] {
@@ -74,7 +79,22 @@ fn choose(bare: Network, joints: [Joint]) -> (List<Joint>, Int) {
     prove serves(bare, trial.laid, joints[..count], pumped)
     if trial.put_back(joint.pipe, joint.drain) {
       proof asks_only_that_drain(before, trial.line, joint.pipe, joint.drain)
+      prove reaches_plant(before, trial.laid) and not pumped.has(joint)
+      prove every laid: [Levels] {
+        if serves(bare, laid, joints[..count + 1], pumped) {
+          serves(bare, laid, joints[..count], pumped)
+            and could_serve(bare, laid, joint.pipe, joint.drain)
+        }
+      }
     } else {
+      prove not could_serve(bare, trial.laid, joint.pipe, joint.drain)
+      prove pumped.has(joint) or not joints[..count].has(joint)
+      prove every laid: [Levels] {
+        if serves(bare, laid, joints[..count + 1], pumped + [joint]) {
+          serves(bare, laid, joints[..count], pumped)
+        }
+      }
+
       pumped.push(joint)
     }
   }

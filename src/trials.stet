@@ -2,7 +2,7 @@
 import ./design { ceiling_from, ceiling_of }
 import ./laying
 import ./network { Drain, Levels, Network, adds_drain, lists_inlets }
-import ./rules { can_lay, could_serve, is_under_inlets, keeps_limits, reaches_plant }
+import ./rules { can_lay, could_serve, is_under_inlets, keeps_limits, picks_up, reaches_plant }
 import ./promises { no_other_levels_arrive_higher }
 
 // A network of one line, which reaches the plant with the drains that have been put back so far.
@@ -67,11 +67,6 @@ pub fn Trial.put_back(edit self, at: Int, drain: Drain) -> Bool {
   // More drains can only lower the line, so these ends will never do. Knowing that saves laying the
   // rest of the line for each later drain that's as deep.
   for pipe, levels in lowered {
-    invariant @floors.size == lowered.size and @floors[@floors.size - 1] >= @line.plant_invert
-    invariant every other: [Levels] {
-      if reaches_plant(before, other) { ends_over(other, @floors) }
-    }
-
     if levels.end < @laid[pipe].end { @floors[pipe] = max(@floors[pipe], levels.end + 1) }
   }
 
@@ -83,12 +78,24 @@ pub fn Trial.put_back(edit self, at: Int, drain: Drain) -> Bool {
 pub proof fn asks_only_that_drain(before: Network, after: Network, at: Int, drain: Drain) {
   require adds_drain(before, after, at, drain)
   claim every laid: [Levels] {
-    keeps_limits(after, laid)
-      == (keeps_limits(before, laid) and could_serve(before, laid, at, drain))
+    reaches_plant(after, laid)
+      == (reaches_plant(before, laid) and could_serve(before, laid, at, drain))
   }
 
   claim every laid: [Levels] {
     if keeps_limits(before, laid) { fits_apart_from(after, laid, at) }
+  }
+
+  // It's so of each pipe, and therefore of the whole line.
+  prove every laid: [Levels], pipe: Int, start: Int, end: Int {
+    can_lay(after, laid, pipe, start, end)
+      == (can_lay(before, laid, pipe, start, end)
+        and (pipe != at or picks_up(before.pipes[at], start, end, drain)))
+  }
+
+  prove every laid: [Levels] {
+    keeps_limits(after, laid)
+      == (keeps_limits(before, laid) and could_serve(before, laid, at, drain))
   }
 }
 
