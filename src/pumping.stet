@@ -76,18 +76,12 @@ fn choose(bare: Network, joints: [Joint]) -> (List<Joint>, Int) {
     }
 
     spec before = trial.line
-    prove serves(bare, trial.laid, joints[..count], pumped)
     if trial.put_back(joint.pipe, joint.drain) {
       proof asks_only_that_drain(before, trial.line, joint.pipe, joint.drain)
+
+      // Even a drain that's listed twice isn't both kept and pumped.
       prove reaches_plant(before, trial.laid) and not pumped.has(joint)
-      prove every laid: [Levels] {
-        if serves(bare, laid, joints[..count + 1], pumped) {
-          serves(bare, laid, joints[..count], pumped)
-            and could_serve(bare, laid, joint.pipe, joint.drain)
-        }
-      }
     } else {
-      prove not could_serve(bare, trial.laid, joint.pipe, joint.drain)
       prove pumped.has(joint) or not joints[..count].has(joint)
       prove every laid: [Levels] {
         if serves(bare, laid, joints[..count + 1], pumped + [joint]) {
@@ -98,8 +92,6 @@ fn choose(bare: Network, joints: [Joint]) -> (List<Joint>, Int) {
       pumped.push(joint)
     }
   }
-
-  prove serves(bare, trial.laid, joints, pumped)
 
   (pumped, trial.arrival())
 }

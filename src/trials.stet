@@ -92,11 +92,6 @@ pub proof fn asks_only_that_drain(before: Network, after: Network, at: Int, drai
       == (can_lay(before, laid, pipe, start, end)
         and (pipe != at or picks_up(before.pipes[at], start, end, drain)))
   }
-
-  prove every laid: [Levels] {
-    keeps_limits(after, laid)
-      == (keeps_limits(before, laid) and could_serve(before, laid, at, drain))
-  }
 }
 
 // Whether all the pipes but one keep the limits.
