@@ -42,8 +42,9 @@
   comment.
 - Several pipes may end at the plant. Each gets its own verdict.
 - For a line that's too low, the sheet first names the constraint that sets its level. That's the
-  last one that binds, and only one if several tie. The place is given along its pipe, as in the
-  survey, while a table's distances are along the run.
+  last one that binds, and only one if several tie. The cover is named before a drain at the same
+  place. The place is given along its pipe, as in the survey, while a table's distances are along
+  the run.
 - If that involves a crossing, the sheet also names and rings whatever else first made the line too
   low. That's the cover or a drain, if it's too low with no crossings. Otherwise it's the crossing
   that takes it below the inlet when they're put back one by one, working downstream.

@@ -1,8 +1,9 @@
 # Gravity Sewer Long Section
 
-Sets the depths of a branching gravity sewer so that it drains, stays buried and misses the cables
-and mains that it crosses. It prints a report, and draws each run from the side on an SVG sheet. If
-the line arrives too low for the plant, both name the constraint that forced it down.
+Sets the depths of a branching gravity sewer so that it picks up its drains, stays buried and misses
+the cables and mains that it crosses. It prints a report, and draws each run from the side on an SVG
+sheet. If the line arrives too low for the plant, both name the constraint that forced it down, and
+any drains to pump.
 
     stet release -o out/long-section
     out/long-section examples/mill-lane.txt --svg out/mill-lane.svg
@@ -25,19 +26,21 @@ plant, 1 if it's too low, 2 for a mistake in the survey or the command, and 3 if
     plant Works ground 51.5 invert 48.5
     pipe A B length 45 size 150
       ground at 20 level 51.6    # a ditch
+      drain Cellar at 30 invert 50.2 size 100 length 12.5 slope 1:60
     pipe B Works length 60 size 150
       crossing "Gas main" at 12 top 50.3 size 180
+    drain School into B invert 50.4 size 150
 
 `size`, `wall`, `width` and `shaft` are in whole millimeters. Other numbers are in meters, to three
 decimals. A word that starts with `#` begins a comment. Put a name in quotes if it has spaces or
-starts with `#`, and likewise a title such as `"Phase #2"`. `ground` and `crossing` belong to the
-pipe above them, and `at` is measured from its upstream manhole. Other lines can come in any order.
+starts with `#`, and likewise a title such as `"Phase #2"`. A line with `at` belongs to the pipe
+above it, and `at` is measured from its upstream manhole. Other lines can come in any order.
 
 | Line | What it gives |
 |-|-|
 | `title WORDS` | The heading. Optional. |
 | `cover M` | The least soil over the outside of a pipe. |
-| `clearance M` | The least vertical gap between the outside of a pipe and what it crosses. It's also the least gap, on plan, between a shaft and a crossing. |
+| `clearance M` | The least vertical gap between the outside of a pipe and what it crosses. It's also the least gap, on plan, between a crossing and a shaft or a drain. |
 | `step M` | The least drop through a manhole. It's 0 if left out. |
 | `shaft MM` | The outside width of every manhole, including the plant's. It's 0 if left out. It changes no length, level or drawing. |
 | `match crowns` | That a larger outlet's crown must be no higher than its inlets'. The default is `match inverts`. |
@@ -47,6 +50,8 @@ pipe above them, and `at` is measured from its upstream manhole. Other lines can
 | `pipe FROM TO length M size MM [cover M]` | A straight pipe, in the direction of flow. |
 | `ground at M level M` | A dip or a rise. The ground is straight between the levels that you give. |
 | `crossing NAME at M top M size MM [width MM] [clearance M] [under] [confirmed]` | A cable or a main. `top` is a level and not a depth. `size` is its outside height, and its width too unless that's given. With `under`, the sewer may not pass over it. |
+| `drain NAME at M invert M size MM [length M slope SLOPE] [confirmed]` | A house's drain or an old sewer. It starts at the level `invert`, and *arrives* lower by its fall over `length` at `slope`, rounded up to a millimeter. The sewer's crown is no higher than that. `size` is its inside diameter, and needs no `size` line. |
+| `drain NAME into MANHOLE …` | The same, but as an inlet of a manhole other than the plant, so `step` and `match crowns` apply. |
 
 A crossing is refused if its top is more than 10 m below the ground at its `at`, or its underside is
 above that ground. For a real tunnel or overhead line, add `confirmed`, which lifts this check and
@@ -58,9 +63,20 @@ either end of its pipe. That's so at any level, and even if it's `confirmed`. A 
 the pipe's end. Without `shaft` a manhole is a point, and only the two manholes of the crossing's
 own pipe are checked.
 
+A drain is refused if it arrives above the ground or more than 10 m below it, unless it's
+`confirmed`. On plan, an `at` drain is as wide as its size. It's refused if it reaches into a shaft
+or past its pipe's end, or is within the clearance of one of that pipe's crossings. **A drain's own
+cover and route aren't checked.**
+
+## What to pump
+If a line is too low, its drains are taken away, and then put back in the order that you wrote them.
+Each one that would make the line too low is left out, and named as one to pump. That isn't always
+the fewest pumps, but none on the list can be spared. If the line is too low even with no drains,
+you're told so instead. The tables, the drawing and the exit code are always those with every drain.
+
 ## What's proved
-The proofs start from the manholes, pipes and limits as they were read, and stop at the single
-figures. They don't cover how those are put on the page.
+The proofs start from the manholes, pipes, drains and limits as they were read, and stop at the
+single figures. They don't cover how those are put on the page.
 
 Every network gets levels, with no crash or endless loop, and they keep these rules:
 - Every pipe falls, within its permitted slopes.
@@ -68,12 +84,15 @@ Every network gets levels, with no crash or endless loop, and they keep these ru
 - No manhole's outlet is higher than any of its inlets, and the step and crowns are respected.
 - Every pipe has its cover all along its length, and its clearance across the whole width of each
   crossing. It goes under each one that's marked `under`.
-- No other whole-millimeter levels within the limits end any pipe higher. So if these are too low
-  for the plant, all others are too. Given its end, no pipe could start higher.
+- Every drain can fall in. Along a pipe, it arrives at or above the unrounded crown. At a manhole,
+  the outlet is below it as it would be below any inlet.
+- No other whole-millimeter levels that keep the limits and pick up the drains end any pipe higher.
+  So if these are too low for the plant, all others are too. Given its end, no pipe could start
+  higher.
 
-Whenever a crossing's `top` is checked, it passes exactly when it's within range of the unrounded
-ground. That each unconfirmed crossing gets the check, with all of its pipe's ground in order, is
-only tested.
+Whenever a crossing's `top` or a drain's arrival is checked, it passes exactly when it's within
+range of the unrounded ground. That each unconfirmed one gets the check, with all of its pipe's
+ground in order, is only tested.
 
 Whenever the verdicts are worked out:
 - Each pipe that ends at the plant has one, and no other pipe has any. It's counted as too low
@@ -88,30 +107,39 @@ Whenever the verdicts are worked out:
 Those last two take it as given which side of a crossing the pipe is on. Something else may have put
 it there, and naming that is only tested.
 
+Whenever the drains to pump are chosen from those of a line:
+- Without them, the line reaches the plant, and the level that's given is the highest that it can.
+- With any one of them put back, no levels within the limits reach the plant.
+
+Gathering that line's pipes and drains, and taking the drains in your order, are only tested.
+
 Whenever the tables' figures are worked out:
 - The levels are those of the design and the survey.
 - Read back from their text, the levels, falls, drops and depths agree exactly, and so do the
   distances and lengths.
-- The numbers for a slope, a deepest trench and a gap are rightly rounded. A gap is on the side that's
-  stated, and is at least the clearance.
+- The numbers for a slope, a deepest trench and a gap are rightly rounded. A crossing's gap is on the
+  side that's stated, and is at least the clearance. A drain's is never negative.
 
 ## What's only tested
-- Reading the survey, and putting its pipes in order. The order is also checked on every run.
+- Reading the survey, working out where each drain arrives, and putting the pipes in order. The order
+  is also checked on every run.
 - Which crossings are refused as too near a shaft, and the message. The type of a pipe also rules out
   any that's too near its shafts, as they were read.
+- Which drains are refused as too near a shaft or a crossing, and the messages.
 - The report: that each pipe is in one run, and that each figure and sentence is right and in its
-  place. That includes where the line would arrive without a crossing, what first forces it too low,
-  and that no later pipe has a constraint that binds. It's compared with a model that tries every
-  level, on tiny generated sewers. Which of a pipe's constraints is named when they tie has only
-  examples.
+  place. That includes where the line would arrive without a crossing or with no drains, what
+  first forces it too low, and that no later pipe has a constraint that binds. It's compared with a
+  model that tries every level, on tiny generated sewers. Which of a pipe's constraints is named when
+  they tie has only examples.
 - The sheet, which is read back and measured on generated sewers, both tiny and full-size: its tables
   and verdicts, that things are drawn and ringed where they belong, that no texts overlap, and that
   nothing is painted over a crossing except another that's no larger. The widths of text are checked
   only against samples of a few alphabets.
-- That each crossing, pipe, manhole, ring and text has a fill or an outline that stands out from the
-  fills behind it. The colors are worked out from the sheet's styles, as no test renders it.
+- That each crossing, drain, pipe, manhole, ring and text has a fill or an outline that stands out
+  from the fills behind it. The colors are worked out from the sheet's styles, as no test renders it.
 - That the sheet is never saved over a survey.
 - The exit codes, and that the rest of the program finishes without a crash, on surveys of up to
   10,000 pipes.
+- That a too-low line of 500 pipes and 2,000 drains takes under ten seconds.
 
 It doesn't check that the pipes are large enough for the flow.
