@@ -1,10 +1,9 @@
 # Notes
 
 ## Open questions
-- Should the drains to pump, or the constraint after "Even with no drains", be ringed too? They
-  aren't, since the drawing is the one with every drain, where they may not be what holds it down.
-- Should two drains with one name be refused? They're accepted, as crossings are, but then "pump the
-  drain from House" doesn't say which.
+- What if taking up a small drop would bring a pipe within the clearance of a crossing that it passes
+  over? `backdrop` would lower it, but rule 4 forbids that, so the pipe is left just as it was, like
+  one that would be too steep. Its small drop stays in the table, and nothing says why.
 
 ## Rules that must always hold
 1. No pipe runs uphill. Each one falls, within the slopes that I permit.
@@ -12,7 +11,7 @@
 3. Every pipe stays buried under my cover, all along its length.
 4. Every pipe misses the cables and mains that it crosses, by my clearance.
 5. No pipe is deeper than my limits and drains make it, so I'm never told that the line is too low
-   when some other set of levels would have reached the plant.
+   when some other set of levels would have reached the plant. `backdrop` is one of my limits.
 6. The printed levels, falls, drops and depths agree exactly, to the millimeter.
 7. If the line arrives too low, the sheet says so, and names the constraint that forced it down.
 8. Every crossing can be seen on the sheet. Only another crossing that's no larger may overlap it.
@@ -21,6 +20,9 @@
 11. Every drain can fall into the sewer.
 12. Without the drains that I'm told to pump, the line reaches the plant. With any one of them put
     back, it doesn't.
+13. `backdrop` moves no pipe's start, and changes no verdict, none of its reasons, and no exit code.
+14. A pipe's end moves only if its drop was less than `backdrop`, and then only to the least drop that
+    I allow.
 
 ## Other rules
 - A pipe goes over or under a crossing, whichever lets it end higher. There's no limit on depth.
@@ -28,6 +30,8 @@
 - A trench depth reaches to the invert. The wall and any bedding are extra.
 - A drop goes in a manhole wherever the outlet has to start lower: at a junction, before a crossing
   or a dip, or above ground that's steeper than the pipe may be. The plant takes any spare height.
+- The drop that's compared with `backdrop` is the table's, from invert to invert, even with
+  `match crowns`. Taking it up may move a pipe from over a crossing to under it, if it's clear there.
 - Lengths are on plan. A pipe's cover, clearance and height are measured vertically.
 - A crossing has to fit within its pipe's length, and is only checked against that pipe. If it's too
   near both shafts, the message names the upstream one.
@@ -35,6 +39,7 @@
   are whole.
 - A drain that overlaps a crossing on plan is refused, even if the clearance is 0. Drains aren't
   checked against each other. A drain's `length`, like a pipe's, can't be 0.
+- Drains' names are compared exactly, without their quotes, so `Lodge` and `lodge` are two names.
 - Cover and clearance have no defaults. A survey that needs one and doesn't give it is refused.
 - A number finer than a millimeter, or beyond 10 km, is refused. So is a pipe with no fall in whole
   millimeters between its permitted slopes, and a slope outside 1:1 to 1:1000000.
@@ -48,6 +53,7 @@
 - If that involves a crossing, the sheet also names and rings whatever else first made the line too
   low. That's the cover or a drain, if it's too low with no crossings. Otherwise it's the crossing
   that takes it below the inlet when they're put back one by one, working downstream.
+- Being a drain to pump, or the constraint after "Even with no drains", doesn't get a thing ringed.
 - When a pipe is squeezed over one crossing and under something else, those two are named. A third
   constraint that only closes a slot of under a millimeter between them is a tie, so it's named only
   if it's what first makes the line too low.
