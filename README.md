@@ -68,6 +68,9 @@ A drain is refused if it arrives above the ground or more than 10 m below it, un
 or past its pipe's end, or is within the clearance of one of that pipe's crossings. **A drain's own
 cover and route aren't checked.**
 
+A drain is also refused if an earlier one, anywhere in the survey, has exactly the same name.
+Crossings may share a name, with each other or with a drain.
+
 ## What to pump
 If a line is too low, its drains are taken away, and then put back in the order that you wrote them.
 Each one that would make the line too low is left out, and named as one to pump. That isn't always

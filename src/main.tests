@@ -390,6 +390,14 @@ test "a drain that's too deep, in a shaft or too near a crossing is refused" wit
   })
 }
 
+test "a second drain with the same name is refused" with scenarios {
+  input = street + """
+      drain Lodge at 20 invert 50.8 size 100
+    drain Lodge into A invert 50.9 size 100
+    """
+  with_tool(() => check_refused(input, "line 8: there's already a drain called 'Lodge'\n"))
+}
+
 test "a line that's too low even with no drains is said to be" with scenarios {
   input = limits + """
     manhole A ground 52

@@ -28,6 +28,7 @@ type Survey {
   outlets: Map<Text, Size> = Map(),  // the pipe that leaves each manhole
   unconfirmed: List<Unconfirmed> = [],
   drains: List<PendingDrain> = [],
+  drain_names: Set<Text> = Set(),
 }
 
 pub fn parse(text: Str) -> Network {
@@ -217,6 +218,12 @@ fn explain(doubt: Doubt, key: Str) -> Text {
 
 fn Survey.add_drain(edit self, edit statement: Statement) {
   name = statement.next("a name").text()
+  if @drain_names.has(name) {
+    fail statement.mistake("there's already a drain called '{name}'")
+  }
+
+  @drain_names.add(name)
+
   into = statement.optional_name("into")  // This is first, as a manhole may be named like a key.
   at = statement.optional("at")?.distance()
   if (at is none) == (into is none) {

@@ -269,6 +269,25 @@ test "a drain needs a pipe to join" {
     == "no pipe leaves 'B', so it can't drain"
 }
 
+test "a drain can't have the name of an earlier one, wherever they join" {
+  (first, second) = (each("at 5", "into A", "into B"), each("at 5", "into A", "into B"))
+  earlier = "{base}drain Lodge {first} invert 9 size 100"
+  later = "drain {each("Lodge", "\"Lodge\"")} {second} invert 9 size 100"
+  message = "there's already a drain called 'Lodge'"
+  expect mistake_in("{earlier}\n{later}\n{last_pipe}") == "line 8: {message}"
+  expect mistake_in("{earlier}\n{last_pipe}\n{later}") == "line 9: {message}"
+}
+
+test "drains may have similar names, and share one with a crossing or a manhole" {
+  expect parse("""
+    {base}crossing Lodge at 10 top 9 size 100 clearance 0.3
+    drain Lodge at 20 invert 9 size 100
+    crossing Lodge at 30 top 9 size 100 clearance 0.3
+    drain {each("lodge", "\"Lodge \"", "A")} at 40 invert 9 size 100
+    {last_pipe}
+    """) succeeds
+}
+
 // The mistake in a site whose first link has just this drain, without its line.
 fn mistake_with(take site: Site, feed: Feed) -> Text {
   site.links[0].feeds = [feed]
