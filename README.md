@@ -42,6 +42,7 @@ above it, and `at` is measured from its upstream manhole. Other lines can come i
 | `cover M` | The least soil over the outside of a pipe. |
 | `clearance M` | The least vertical gap between the outside of a pipe and what it crosses. It's also the least gap, on plan, between a crossing and a shaft or a drain. |
 | `step M` | The least drop through a manhole. It's 0 if left out. |
+| `backdrop M` | The smallest drop that's worth building. A smaller one is taken up in the pipe that comes in. It's 0 if left out. |
 | `shaft MM` | The outside width of every manhole, including the plant's. It's 0 if left out. It changes no length, level or drawing. |
 | `match crowns` | That a larger outlet's crown must be no higher than its inlets'. The default is `match inverts`. |
 | `size MM flattest SLOPE steepest SLOPE [wall MM]` | An inside diameter, and the slopes that it permits. |
@@ -70,6 +71,18 @@ cover and route aren't checked.**
 
 A drain is also refused if an earlier one, anywhere in the survey, has exactly the same name.
 Crossings may share a name, with each other or with a drain.
+
+## Small drops
+The levels are first chosen without `backdrop`. Then, wherever a pipe's drop into a manhole is less
+than `backdrop`, the pipe keeps its start, and its end is lowered until the drop is the least that
+`step` and `match crowns` allow it. A drop of exactly `backdrop` stays, and each pipe into a junction
+is judged by itself. A pipe that ends at the plant doesn't move, and nor does a drain's arrival.
+
+**A pipe is left just as it was, with its small drop, if it would then be too steep, or within the
+clearance of a crossing.** Only the table's drop shows that.
+
+The tables, the gaps in the notes and the drawing use the new levels. The verdicts, their reasons and
+the exit code are the same as without `backdrop`.
 
 ## What to pump
 If a line is too low, its drains are taken away, and then put back in the order that you wrote them.

@@ -89,7 +89,8 @@ pub type Network {
   pub title: Text,
   pub readonly pipes: List<Pipe>,  // each one before the pipe that it drains into
   pub readonly plant: Manhole,
-  pub plant_invert: Level,  // the lowest level at which a pipe may arrive
+  pub plant_invert: Level,     // the lowest level at which a pipe may arrive
+  pub backdrop: Distance = 0,  // the smallest drop that's worth building
 }
   where every at, pipe in pipes {
     if pipe.next is some(next) { at < next < pipes.size }

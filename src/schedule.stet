@@ -1,4 +1,5 @@
 // Everything that the report and the sheet show.
+import ./backdrops
 import ./causes { Constraint }
 import ./design
 import ./network { Network }
@@ -9,8 +10,9 @@ pub data Schedule { network: Network, runs: List<Run>, arrivals: List<Arrival> }
 
 pub fn Schedule.new(take network: Network) -> Schedule {
   spec given = old network
+  spec finished = backdrops.take_up(given, design.lay_all(given))
   claim result.network == given
-  claim every run in result.runs { shows_design(given, design.lay_all(given), run) }
+  claim every run in result.runs { shows_design(given, finished, run) }
   claim every arrival in result.arrivals { is_true_of(given, design.lay_all(given), arrival) }
   claim every at, pipe in given.pipes {
     if pipe.to.name == given.plant.name {
@@ -23,7 +25,8 @@ pub fn Schedule.new(take network: Network) -> Schedule {
   }
 
   laid = design.lay_all(network)
-  Schedule { runs: runs.divide(network, laid), arrivals: verdict.arrivals(network, laid), network }
+  built = backdrops.take_up(network, laid)
+  Schedule { runs: runs.divide(network, built), arrivals: verdict.arrivals(network, laid), network }
 }
 
 pub fn Schedule.is_too_low(self) -> Bool { @arrivals.any(arrival => arrival.is_too_low()) }

@@ -19,6 +19,7 @@ type Survey {
   cover: Distance? = none,
   clearance: Distance? = none,
   step: Distance? = none,
+  backdrop: Distance? = none,
   shaft: Distance? = none,
   matches_crowns: Bool? = none,
   plant: Plant? = none,
@@ -55,6 +56,7 @@ fn Survey.add(edit self, take statement: Statement) {
     "cover" => set_once(edit @cover, statement.next("a depth").distance(), statement)
     "clearance" => set_once(edit @clearance, statement.next("a gap").distance(), statement)
     "step" => set_once(edit @step, statement.next("a drop").distance(), statement)
+    "backdrop" => set_once(edit @backdrop, statement.next("a drop").distance(), statement)
     "shaft" => set_once(edit @shaft, statement.next("a width").thickness(), statement)
     "match" => set_once(edit @matches_crowns, read_matches_crowns(edit statement), statement)
     "size" => @add_size(edit statement)
@@ -307,12 +309,14 @@ fn Survey.network(self) -> Network {
     if name != plant.name and not @outlets.has(name) { fail no_outlet(name) }
   }
 
-  Network.join(
+  var joined = Network.join(
     @drainage_order().map(name => @pipes[@outlets[name]]),
     @manholes[plant.name],
     plant.invert,
     @title else "Sewer to {plant.name}",
   ) else panic("each manhole has one outlet, and the pipes are in order")
+  joined.backdrop = @backdrop else 0
+  joined
 }
 
 // Lists the manholes so that each comes before the one that it drains to.

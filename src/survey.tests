@@ -98,6 +98,20 @@ test "a shaft is given once, in whole millimeters" {
   expect mistake_in("shaft {each("1.2", "-1")}").contains("should be whole millimeters from 0")
 }
 
+test "a backdrop can be given anywhere, and is 0 if it's left out" {
+  text = each("backdrop 0.6\n{base}{last_pipe}", "{base}{last_pipe}\nbackdrop 0.6")
+  expect parse(text).backdrop == 600
+  expect parse(base + last_pipe).backdrop == 0
+}
+
+test "a backdrop is refused for the same mistakes as a step" {
+  words = each("", "-0.001", "0.0005", "10000.001", "deep", "0.6 m", "0.6\nstep 0.6")
+  text = "step {words}\n{base}{last_pipe}"
+  expect mistake_in(text).contains("'step'")
+  expect mistake_in(text.replace("step", "backdrop"))
+    == mistake_in(text).replace("step", "backdrop")
+}
+
 table BadLine   | text: Str                            | message: Str {
   unknown       | "pump A"                             | "no statement begins with 'pump'"
   second_cover  | "cover 2"                            | "'cover' is given twice"
