@@ -1,6 +1,6 @@
 // These tests run the real main on a simulated machine.
 import server/scenarios { CommandResult, run_command }
-import ./sites { random_site }
+import ./sites { Site, random_site }
 
 const one_pipe = """
   cover 1
@@ -795,4 +795,14 @@ test "a line that's too low has its drops taken up, and the same reasons" with s
 test "a second backdrop is refused" with scenarios {
   input = "backdrop 0.6\n{street}backdrop 0.5"
   with_tool(() => check_refused(input, "line 8: 'backdrop' is given twice\n"))
+}
+
+test "a backdrop changes no verdict, reason or exit code" (seed: u64) with scenarios {
+  site = random_site(seed, :smoothed)
+  with_tool(() => {
+    smoothed = run_command("-", input: site.text())
+    plain = run_command("-", input: Site { ..site, backdrop: none }.text())
+    expect smoothed.exit_code == plain.exit_code and smoothed.stderr == ""
+    expect smoothed.stdout.cut_text("\nRun 1:").0 == plain.stdout.cut_text("\nRun 1:").0
+  })
 }

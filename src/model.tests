@@ -26,6 +26,12 @@ pub fn Line.is_over(self, other: Obstacle, gap: Int) -> Bool {
   edges(other).all(at => @compare(at, other.top + gap + @link.gauge.wall) >= 0)
 }
 
+fn Line.misses_obstacles(self) -> Bool {
+  @link.obstacles.all(other => {
+    @is_under(other, other.clearance) or (not other.under and @is_over(other, other.clearance))
+  })
+}
+
 pub fn arrival_of(feed: Feed) -> Int {
   (length, slope) = feed.route else return feed.invert
   var fall = 0
@@ -88,6 +94,22 @@ pub fn Model.new(site: Site) -> Model {
     levels[link.from - 1] = best(site, link, ceiling)
   }
 
+  Model.from_shallowest(site, levels)
+}
+
+// Takes up the small drops in these levels.
+pub fn Model.from_shallowest(site: Site, take levels: List<(Int, Int)>) -> Model {
+  for link in site.links {
+    if link.to == 0 { continue }
+    (start, end) = levels[link.from - 1]
+    outlet = levels[link.to - 1].0
+    lowered = Line { link, start, end: outlet + least_drop(site, link, site.links[link.to - 1]) }
+    is_small = site.backdrop is some(least) and end - outlet < least
+    if is_small and falls(link).has(start - lowered.end) and lowered.misses_obstacles() {
+      levels[link.from - 1] = (start, lowered.end)
+    }
+  }
+
   Model { site, levels }
 }
 
@@ -100,10 +122,7 @@ fn best(site: Site, link: Link, ceiling: Int) -> (Int, Int) {
       is_allowed = line.start <= ceiling
         and ground.all(((at, level)) => line.is_buried(at, level))
         and link.feeds.all(feed => line.takes(site, feed))
-        and link.obstacles.all(other => {
-          line.is_under(other, other.clearance)
-            or (not other.under and line.is_over(other, other.clearance))
-        })
+        and line.misses_obstacles()
 
       if is_allowed { return (line.start, end) }
     }

@@ -255,7 +255,7 @@ test "everything is drawn where its figures put it, at the scale that the sheet 
   seed: u64,
 ) {
   (expected, page) =
-    draw_site(random_site(seed, each(Kind.tiny, :full_size, :tiny_fed, :full_size_fed)))
+    draw_site(random_site(seed, each(Kind.tiny, :full_size, :tiny_fed, :full_size_fed, :smoothed)))
   for panel in page.drawings {
     ruler = ruler_for(expected, page, panel)
     grid = grid_levels(panel).map(level => ruler.point(length_of(expected, panel), level))

@@ -38,7 +38,7 @@ fn check_division(expected: Model, routes: [List<Int>]) {
 }
 
 test "every printed figure is the model's" (seed: u64) {
-  expected = Model(random_site(seed, each(Kind.tiny, :crowded, :tiny_fed)))
+  expected = Model(random_site(seed, each(Kind.tiny, :crowded, :tiny_fed, :smoothed)))
   parts = text(Schedule(survey.parse(expected.site.text())))
     .split_text("\nRun ")
     .map(part => without_padding(part))

@@ -16,7 +16,7 @@ pub data Drawing { shapes: List<Shape>, route: List<Int>, first: Int }
 
 pub data Page { size: Point, top: List<Shape>, drawings: List<Drawing> }
 
-// The levels are the design's own, which are proved, as the model is too slow at full size.
+// The shallowest levels are the design's, which are proved, as the model is too slow at full size.
 pub fn draw_site(site: Site) -> (Model, Page) {
   network = survey.parse(site.text())
   var levels = List.filled(site.links.size, (0, 0))
@@ -24,7 +24,7 @@ pub fn draw_site(site: Site) -> (Model, Page) {
     levels[manhole_number(network.pipes[at].from.name) - 1] = (laid.start, laid.end)
   }
 
-  expected = Model { site, levels }
+  expected = Model.from_shallowest(site, levels)
   page = read_page(sheet.svg(Schedule(network)), expected)
   (expected, page)
 }

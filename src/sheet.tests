@@ -127,7 +127,8 @@ fn check_table(expected: Model, drawing: Drawing) {
 }
 
 test "every pipe is in one table, and every figure there is the model's" (seed: u64) {
-  (expected, page) = draw_site(random_site(seed, each(Kind.tiny, :full_size, :full_size_fed)))
+  (expected, page) =
+    draw_site(random_site(seed, each(Kind.tiny, :full_size, :full_size_fed, :smoothed)))
   expect page.drawings.flat_map(drawing => drawing.pipes()).sorted()
     == expected.site.links.map(link => link.from)
   for drawing in page.drawings { check_table(expected, drawing) }

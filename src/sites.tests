@@ -48,6 +48,7 @@ pub data Site {
   cover: Int,
   clearance: Int,
   step: Int,
+  backdrop: Int? = none,
   shaft: Int = 0,
   crowns: Bool,
   plant_ground: Int,
@@ -56,13 +57,14 @@ pub data Site {
 
 // In a tiny sewer a model can try every level, and ties and roundings are common. In a crowded one,
 // pipes often have to thread between crossings. `across` and `up` scale distances and heights.
-// A sewer that's fed has drains.
+// A sewer that's fed has drains. One that's smoothed has a backdrop as well.
 pub table Kind  | max_links: Int | max_obstacles: Int | max_feeds: Int | across: Int | up: Int {
   tiny          | 5              | 4                  | 0              | 1           | 1
   crowded       | 3              | 12                 | 0              | 1           | 1
   full_size     | 24             | 3                  | 0              | 1000        | 75
   tiny_fed      | 5              | 7                  | 4              | 1           | 1
   full_size_fed | 14             | 3                  | 3              | 1000        | 75
+  smoothed      | 8              | 5                  | 2              | 1           | 1
 }
 
 // `datum` is the lowest ground, which may be below zero.
@@ -99,6 +101,7 @@ fn Generator.site(edit self) -> Site {
     crowns: @between(0, 1) == 0,
     plant_ground: @ground(),
     invert: @datum + @height(-40, 20),
+    backdrop: if @kind is :smoothed { @height(0, 40) } else { none },
   }
 }
 
@@ -234,6 +237,7 @@ pub fn Site.text(self) -> Text {
     if wall > 0 { text += " wall {wall}" }
   }
 
+  if @backdrop is some(least) { text += "\nbackdrop {least}e-3" }
   if @shaft > 0 { text += "\nshaft {@shaft}" }
   text + drain_lines(@links, :last)
 }
