@@ -1,11 +1,12 @@
 // Takes up each drop that's too small to build, by laying the pipe that comes in steeper.
+import ./design
 import ./laying
 import ./network { Levels, Network }
 import ./rules { can_follow, has_permitted_slope, is_acceptable, keeps_limits, misses }
 
 // Whether pipe `at` has a small drop, `end` leaves it the least that's allowed, and the pipe would
 // then be neither too steep nor too near a crossing.
-pub spec fn should_end_at(network: Network, laid: [Levels], at: Int, end: Int) -> Bool {
+spec fn should_end_at(network: Network, laid: [Levels], at: Int, end: Int) -> Bool {
   if laid.size != network.pipes.size or not 0 <= at < laid.size { return false }
   pipe = network.pipes[at]
   next = pipe.next else return false
@@ -26,6 +27,9 @@ pub spec fn is_taken_up(network: Network, laid: [Levels], built: [Levels]) -> Bo
       }
   }
 }
+
+// The levels that the report and the sheet show.
+pub spec fn final_levels(network: Network) -> [Levels] { take_up(network, design.lay_all(network)) }
 
 // Takes the shallowest levels, and returns the ones to build. No start moves, so no pipe affects
 // another.

@@ -1,4 +1,5 @@
 // The harms that must never happen, proved of the finished design. Nothing calls these lemmas.
+import ./backdrops { final_levels, is_taken_up }
 import ./causes { Cause, explains, runs_flat, stays_under }
 import ./design { lay_all }
 import ./figures { SpanFigure, StationFigure }
@@ -11,19 +12,20 @@ import ./runs { Span, Station, lies_between }
 import ./units { read_thousandths }
 
 pub proof fn no_pipe_runs_uphill(network: Network) {
-  claim lay_all(network).size == network.pipes.size
-  claim every levels in lay_all(network) { levels.end < levels.start }
+  claim final_levels(network).size == network.pipes.size
+  claim every levels in final_levels(network) { levels.end < levels.start }
 }
 
 // This goes by the manholes' names, as the engineer does, and not by `next`.
 pub proof fn no_outlet_is_above_an_inlet(network: Network, inlet: Size, outlet: Size) {
   require inlet < network.pipes.size and outlet < network.pipes.size
   require network.pipes[inlet].to.name == network.pipes[outlet].from.name
-  claim lay_all(network)[outlet].start <= lay_all(network)[inlet].end
-  claim lay_all(network)[outlet].start <= lay_all(network)[inlet].end - network.pipes[outlet].step
+  claim final_levels(network)[outlet].start <= final_levels(network)[inlet].end
+  claim final_levels(network)[outlet].start
+    <= final_levels(network)[inlet].end - network.pipes[outlet].step
   claim if network.pipes[outlet].matches_crowns {
-    lay_all(network)[outlet].start + network.pipes[outlet].size.bore
-      <= lay_all(network)[inlet].end + network.pipes[inlet].size.bore
+    final_levels(network)[outlet].start + network.pipes[outlet].size.bore
+      <= final_levels(network)[inlet].end + network.pipes[inlet].size.bore
   }
 
   prove network.pipes[inlet].next == outlet
@@ -34,7 +36,7 @@ pub proof fn every_drain_can_fall_in(network: Network, position: Size, drain: Dr
   require position < network.pipes.size and network.pipes[position].drains.has(drain)
 
   spec pipe = network.pipes[position]
-  spec levels = lay_all(network)[position]
+  spec levels = final_levels(network)[position]
   claim if drain.at is some(at) {
     (levels.start + pipe.size.bore) * (pipe.length - at) + (levels.end + pipe.size.bore) * at
       <= drain.arrival * pipe.length
@@ -42,6 +44,27 @@ pub proof fn every_drain_can_fall_in(network: Network, position: Size, drain: Dr
     levels.start + pipe.step <= drain.arrival
       and (not pipe.matches_crowns or levels.start + pipe.size.bore <= drain.arrival + drain.bore)
   }
+}
+
+pub proof fn only_small_drops_are_taken_up(network: Network, at: Size) {
+  require at < network.pipes.size
+
+  spec before = lay_all(network)[at]
+  spec after = final_levels(network)[at]
+  claim after.start == before.start and after.end <= before.end
+  claim after == before or before.end - after.end < network.backdrop
+  claim if network.pipes[at].to.name == network.plant.name { after == before }
+}
+
+// The verdicts are worked out from these levels.
+pub proof fn the_shallowest_levels_ignore_the_backdrop(a: Network, b: Network, at: Size) {
+  require a.pipes == b.pipes and at < a.pipes.size
+  claim lay_all(a)[at] == lay_all(b)[at]
+
+  ends_highest_before(a, lay_all(a), lay_all(b), at + 1)
+  ends_highest_before(b, lay_all(b), lay_all(a), at + 1)
+  prove can_lay(a, lay_all(a), at, lay_all(b)[at].start, lay_all(b)[at].end)
+  prove can_lay(b, lay_all(b), at, lay_all(a)[at].start, lay_all(a)[at].end)
 }
 
 // The rules only look at the points where the ground is known. This covers all the way between
@@ -97,6 +120,7 @@ pub proof fn strikes_nothing(pipe: Pipe, levels: Levels, crossing: Crossing, at:
 pub proof fn no_other_levels_arrive_higher(network: Network, other: [Levels], at: Size) {
   require keeps_limits(network, other) and at < network.pipes.size
   claim other[at].end <= lay_all(network)[at].end
+  claim if network.pipes[at].next is none { other[at].end <= final_levels(network)[at].end }
 
   ends_highest_before(network, lay_all(network), other, at + 1)
 }
@@ -169,6 +193,44 @@ proof fn no_height_is_wasted(
     fall = laid[next].start - laid[next].end
     step = laid[first].end - laid[next].start
     no_height_is_wasted(network, laid, other, next, last, falls - fall, drops - step)
+  }
+}
+
+// The cause is found before small drops are taken up, and is as true of the levels in the tables.
+pub proof fn the_cause_fits_the_final_levels(network: Network, cause: Cause, last: Int) {
+  require explains(network, lay_all(network), cause, last) and network.pipes[last].next is none
+  claim explains(network, final_levels(network), cause, last)
+
+  a_flat_line_stays(
+    network,
+    lay_all(network),
+    final_levels(network),
+    cause.position,
+    last,
+    cause.later_falls,
+    cause.later_drops,
+  )
+}
+
+// A line that has the least drops all the way to the plant has none to take up.
+proof fn a_flat_line_stays(
+  network: Network,
+  laid: [Levels],
+  built: [Levels],
+  first: Int,
+  last: Int,
+  falls: Int,
+  drops: Int,
+) {
+  require runs_flat(network, laid, first, last, falls, drops) and is_taken_up(network, laid, built)
+  require 0 <= last < network.pipes.size and network.pipes[last].next is none
+  claim built[first] == laid[first] and runs_flat(network, built, first, last, falls, drops)
+  decreases laid.size - first
+
+  if first != last and network.pipes[first].next is some(next) {
+    fall = laid[next].start - laid[next].end
+    step = laid[first].end - laid[next].start
+    a_flat_line_stays(network, laid, built, next, last, falls - fall, drops - step)
   }
 }
 

@@ -1,5 +1,5 @@
 // Everything that the report and the sheet show.
-import ./backdrops
+import ./backdrops { final_levels }
 import ./causes { Constraint }
 import ./design
 import ./network { Network }
@@ -10,9 +10,8 @@ pub data Schedule { network: Network, runs: List<Run>, arrivals: List<Arrival> }
 
 pub fn Schedule.new(take network: Network) -> Schedule {
   spec given = old network
-  spec finished = backdrops.take_up(given, design.lay_all(given))
   claim result.network == given
-  claim every run in result.runs { shows_design(given, finished, run) }
+  claim every run in result.runs { shows_design(given, final_levels(given), run) }
   claim every arrival in result.arrivals { is_true_of(given, design.lay_all(given), arrival) }
   claim every at, pipe in given.pipes {
     if pipe.to.name == given.plant.name {
