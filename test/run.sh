@@ -42,6 +42,12 @@ expect_text 'reaches M0 at 0.799'
 town '(i > 1)' | expect_exit 1 "one junction"
 expect_text 'reaches M0 at 6.799'
 
+# Every pipe into the junction is 0.299 above its outlet, and is lowered to meet it.
+{ town '(i > 1)'; printf 'backdrop 0.3\ndrain Mill into M1 invert 7 size 100\n'; } |
+  expect_exit 1 "one junction with a backdrop"
+expect_text 'reaches M0 at 6.500'
+[ "$(grep -c ' to M1  .* 0.799 ' report)" = 9999 ]
+
 town 0 | expect_exit 1 "every pipe to the plant"
 [ "$(grep -c 'Forced down by Gas' report)" = 10000 ]
 
@@ -102,6 +108,19 @@ plant B ground -9999.999 invert -10000
 pipe "<A> & 排水" B length 10000 size 1
 END
 expect_text 'at -10000.000, level with the inlet'
+
+expect_exit 0 "the largest drop that can be taken up" <<END
+cover 0
+backdrop 10000
+size 1 flattest 1:1000000 steepest 1:1
+manhole A ground 10000
+manhole B ground 10000
+plant C ground 10000 invert -10000
+pipe A B length 10000 size 1
+pipe B C length 10000 size 1
+drain X into B invert -0.001 size 1 confirmed
+END
+grep -q '^A to B .* 10000.000  *1:1.0 ' report
 
 expect_exit 1 "the shortest and deepest pipe" <<END
 cover 10000
