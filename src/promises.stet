@@ -60,11 +60,6 @@ pub proof fn only_small_drops_are_taken_up(network: Network, at: Size) {
 pub proof fn the_shallowest_levels_ignore_the_backdrop(a: Network, b: Network, at: Size) {
   require a.pipes == b.pipes and at < a.pipes.size
   claim lay_all(a)[at] == lay_all(b)[at]
-
-  ends_highest_before(a, lay_all(a), lay_all(b), at + 1)
-  ends_highest_before(b, lay_all(b), lay_all(a), at + 1)
-  prove can_lay(a, lay_all(a), at, lay_all(b)[at].start, lay_all(b)[at].end)
-  prove can_lay(b, lay_all(b), at, lay_all(a)[at].start, lay_all(a)[at].end)
 }
 
 // The rules only look at the points where the ground is known. This covers all the way between
