@@ -94,7 +94,8 @@ you're told so instead. The tables, the drawing and the exit code are always tho
 The proofs start from the manholes, pipes, drains and limits as they were read, and stop at the
 single figures. They don't cover how those are put on the page.
 
-Every network gets levels, with no crash or endless loop, and they keep these rules:
+Every network gets levels, with no crash or endless loop. With their small drops taken up, they keep
+these rules:
 - Every pipe falls, within its permitted slopes.
 - Each pipe drains into the one that leaves the manhole where it ends, or into the plant.
 - No manhole's outlet is higher than any of its inlets, and the step and crowns are respected.
@@ -102,9 +103,14 @@ Every network gets levels, with no crash or endless loop, and they keep these ru
   crossing. It goes under each one that's marked `under`.
 - Every drain can fall in. Along a pipe, it arrives at or above the unrounded crown. At a manhole,
   the outlet is below it as it would be below any inlet.
-- No other whole-millimeter levels that keep the limits and pick up the drains end any pipe higher.
-  So if these are too low for the plant, all others are too. Given its end, no pipe could start
-  higher.
+- No other whole-millimeter levels that keep the limits and pick up the drains reach the plant
+  higher. So if these are too low for it, all others are too.
+
+Before small drops are taken up, no such levels end any pipe higher, and given its end, no pipe could
+start higher. Those levels don't depend on `backdrop`. From there:
+- No start moves, and nor does a pipe that ends at the plant.
+- An end moves only if its drop was less than `backdrop`, and then only to the least drop.
+- Every such drop is taken up, unless the pipe would be too steep or too near a crossing.
 
 Whenever a crossing's `top` or a drain's arrival is checked, it passes exactly when it's within
 range of the unrounded ground. That each unconfirmed one gets the check, with all of its pipe's
@@ -130,7 +136,7 @@ Whenever the drains to pump are chosen from those of a line:
 Gathering that line's pipes and drains, and taking the drains in your order, are only tested.
 
 Whenever the tables' figures are worked out:
-- The levels are those of the design and the survey.
+- The levels are those of the survey, and of the design with its small drops taken up.
 - Read back from their text, the levels, falls, drops and depths agree exactly, and so do the
   distances and lengths.
 - The numbers for a slope, a deepest trench and a gap are rightly rounded. A crossing's gap is on the
@@ -141,7 +147,8 @@ Whenever the tables' figures are worked out:
   is also checked on every run.
 - Which crossings are refused as too near a shaft, and the message. The type of a pipe also rules out
   any that's too near its shafts, as they were read.
-- Which drains are refused as too near a shaft or a crossing, and the messages.
+- Which drains are refused as too near a shaft or a crossing, or for their names, and the messages.
+- That `backdrop` changes no word of a verdict or its reasons.
 - The report: that each pipe is in one run, and that each figure and sentence is right and in its
   place. That includes where the line would arrive without a crossing or with no drains, what
   first forces it too low, and that no later pipe has a constraint that binds. It's compared with a
