@@ -91,56 +91,63 @@ the fewest pumps, but none on the list can be spared. If the line is too low eve
 you're told so instead. The tables, the drawing and the exit code are always those with every drain.
 
 ## What's proved
-The proofs start from the manholes, pipes, drains and limits as they were read, and stop at the
-single figures. They don't cover how those are put on the page.
+The proofs start from the manholes, pipes, drains and limits as they were read, and end at the
+numbers that are worked out from them. Reading the survey, and putting the right number and the right
+words in each place on the page, are only tested.
 
-Every network gets levels, with no crash or endless loop. With their small drops taken up, they keep
-these rules:
+**The levels.** Every sewer gets levels, with no crash or endless loop. With their small drops taken
+up, they keep these rules:
 - Every pipe falls, within its permitted slopes.
 - Each pipe drains into the one that leaves the manhole where it ends, or into the plant.
 - No manhole's outlet is higher than any of its inlets, and the step and crowns are respected.
-- Every pipe has its cover all along its length, and its clearance across the whole width of each
-  crossing. It goes under each one that's marked `under`.
-- Every drain can fall in. Along a pipe, it arrives at or above the unrounded crown. At a manhole,
-  the outlet is below it as it would be below any inlet.
-- No other whole-millimeter levels that keep the limits and pick up the drains reach the plant
+- Every pipe has its cover all along its length.
+- Every pipe has its clearance across the whole width of each crossing that's listed for it. It goes
+  under each one that's marked `under`.
+- Every drain can fall in. Along a pipe, it arrives at or above the crown. At a manhole, it counts as
+  an inlet.
+- No other levels, in whole millimeters, keep your limits, pick up the drains and reach the plant
   higher. So if these are too low for it, all others are too.
 
-Before small drops are taken up, no such levels end any pipe higher, and given its end, no pipe could
-start higher. Those levels don't depend on `backdrop`. From there:
+**Small drops.** The levels that are chosen first don't depend on `backdrop`. In them, each pipe ends
+as high as your limits and drains allow, and starts as high as it can with that end. From there:
 - No start moves, and nor does a pipe that ends at the plant.
 - An end moves only if its drop was less than `backdrop`, and then only to the least drop.
 - Every such drop is taken up, unless the pipe would be too steep or too near a crossing.
 
-Whenever a crossing's `top` or a drain's arrival is checked, it passes exactly when it's within
-range of the unrounded ground. That each unconfirmed one gets the check, with all of its pipe's
-ground in order, is only tested.
+**Levels that look like slips.** A crossing, or a drain's arrival, fails its check exactly when it's
+wholly above the ground, or more than 10 m below it. That each unconfirmed one gets the check, against
+the right stretch of ground, is only tested.
 
-Whenever the verdicts are worked out:
+**The verdicts.**
 - Each pipe that ends at the plant has one, and no other pipe has any. It's counted as too low
   exactly when it's below the inlet.
-- The constraint that's named first is on a pipe of that line. From there to the plant, the line
-  takes the flattest slopes and the least drops, and their totals are right.
-- If it's named by itself, no levels that stay under it, and keep to the slopes and drops, arrive
-  higher. That's so even with all other crossings and ground out of the way.
-- If a crossing that the pipe has to pass over is named too, the two together keep that pipe from
-  ending one millimeter higher. That doesn't cover higher ends, which a third may rule out.
+- The constraint after "Forced down by" is on a pipe of that line. From that pipe to the plant, the
+  line takes the flattest slopes and the least drops, and their totals are right.
+- While the line stays under that constraint, it can't arrive higher, even with all other crossings
+  and ground out of the way.
+- Less is proved if you're also told that the pipe "can't lie flatter" because of a crossing. Then the
+  two together keep it from ending exactly one millimeter higher. Something else may be what keeps
+  it from ending higher still.
 
-Those last two take it as given which side of a crossing the pipe is on. Something else may have put
-it there, and naming that is only tested.
+It isn't proved that the pipe had to take that side of a crossing. Something else may have put it
+there, and naming that is only tested.
 
-Whenever the drains to pump are chosen from those of a line:
-- Without them, the line reaches the plant, and the level that's given is the highest that it can.
-- With any one of them put back, no levels within the limits reach the plant.
+**The drains to pump.**
+- Without them, the line reaches the plant, and the arrival that's given is the highest possible.
+- With any one of them put back, no levels within your limits reach the plant.
 
 Gathering that line's pipes and drains, and taking the drains in your order, are only tested.
 
-Whenever the tables' figures are worked out:
-- The levels are those of the survey, and of the design with its small drops taken up.
-- Read back from their text, the levels, falls, drops and depths agree exactly, and so do the
-  distances and lengths.
-- The numbers for a slope, a deepest trench and a gap are rightly rounded. A crossing's gap is on the
-  side that's stated, and is at least the clearance. A drain's is never negative.
+**The tables and notes.**
+- Each pipe is shown with the survey's ground and the design's levels, with small drops taken up.
+- As they're printed, the levels, falls, drops and depths agree exactly, and so do the distances and
+  lengths.
+- Slopes are rounded to the nearest tenth, deepest trenches up, and gaps down.
+- A crossing's gap is measured on the side that the pipe passes, and is at least the clearance. A
+  drain's gap is never negative.
+
+That a printed slope is its own pipe's, and that a note says "over" or "under" rightly, are only
+tested.
 
 ## What's only tested
 - Reading the survey, working out where each drain arrives, and putting the pipes in order. The order
