@@ -90,6 +90,23 @@ test "the sheet doesn't replace a survey that came through standard input" with 
   })
 }
 
+test "the sheet doesn't replace a LandXML export" with scenarios {
+  export = """
+    <?xml version="1.0" encoding="UTF-8"?>
+    <LandXML version="1.2">
+      <Project name="Mill Lane"><svg/></Project>
+    </LandXML>
+
+    """
+  stderr = "long-section: the sheet would overwrite a file that isn't SVG\n"
+  with_tool(() => {
+    scenarios.write_file("site.xml", export)
+    expect run_command("- --svg site.xml", input: one_pipe)
+      == CommandResult { exit_code: 2, stderr }
+    expect scenarios.read_file("site.xml") == export
+  })
+}
+
 // The survey may have been put together from several files, or changed on its way in.
 test "no part of a survey is saved over, however the survey is given" (seed: u64) with scenarios {
   whole = random_site(seed, :tiny).text()
