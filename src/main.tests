@@ -13,6 +13,8 @@ const one_pipe = """
 
 const blocked = one_pipe + "crossing Gas at 20 top 8.3 size 200 clearance 0.3\n"
 
+const not_svg = "long-section: the sheet would overwrite a file that isn't SVG\n"
+
 fn with_tool(scene: fn()) {
   scenarios.run(main, autostart: false, files: [("good", one_pipe), ("low", blocked)], scene)
 }
@@ -77,8 +79,7 @@ test "the sheet is saved or printed, even if the line is too low" with scenarios
 
 test "the sheet never replaces the survey" with scenarios {
   with_tool(() => {
-    stderr = "long-section: the sheet would overwrite a file that isn't SVG\n"
-    expect run_command("good --svg ./good") == CommandResult { exit_code: 2, stderr }
+    expect run_command("good --svg ./good") == CommandResult { exit_code: 2, stderr: not_svg }
     expect scenarios.read_file("good") == one_pipe
   })
 }
@@ -98,11 +99,10 @@ test "the sheet doesn't replace a LandXML export" with scenarios {
     </LandXML>
 
     """
-  stderr = "long-section: the sheet would overwrite a file that isn't SVG\n"
   with_tool(() => {
     scenarios.write_file("site.xml", export)
     expect run_command("- --svg site.xml", input: one_pipe)
-      == CommandResult { exit_code: 2, stderr }
+      == CommandResult { exit_code: 2, stderr: not_svg }
     expect scenarios.read_file("site.xml") == export
   })
 }
@@ -131,6 +131,60 @@ test "the sheet replaces an earlier one, an edited one or an empty file" with sc
       expect run_command("good --svg out.svg").exit_code == 0
       expect scenarios.read_file("out.svg") == run_command("good --svg -").stdout
     }
+  })
+}
+
+// Saves the sheet over a file that holds `had`, and returns whether it was replaced.
+fn is_saved_over(had: Str) -> Bool {
+  scenarios.write_file("out.svg", had)
+  outcome = run_command("good --svg out.svg")
+  if scenarios.read_file("out.svg") == had {
+    expect outcome == CommandResult { exit_code: 2, stderr: not_svg }
+    return false
+  }
+
+  expect outcome.exit_code == 0
+  true
+}
+
+test "whatever comes first in a file, it's replaced just if it begins as SVG" with scenarios {
+  (mark, space) = (each("", "\u{feff}"), each("", " \t\r\n"))
+  declarations = ["", `<?xml version="1.0" encoding="UTF-8"?>`, "<?xml\nversion='1.1' ?>"]
+  others = [
+    "<LandXML>",
+    "<html>",
+    "<SVG>",
+    "<sv",
+    "< svg>",
+    "svg",
+    "<!-- Drawn by hand -->",
+    "<!DOCTYPE svg>",
+    "<?xml-stylesheet href='a.css'?>",
+    "<?xml version='1.0'>",
+    "<?xml ",
+    "<?xml version='1.0'><LandXML><?page?>",
+    "<?xml version='1.0'?><?xml version='1.0'?>",
+  ]
+  with_tool(() => {
+    for declaration in declarations {
+      opening = "{mark}{space}{declaration}{space}"
+      expect is_saved_over(opening) == declaration.is_empty()
+      expect is_saved_over("{opening}<svg width='10' height='10'></svg>\n")
+      for other in others { expect not is_saved_over("{opening}{other}<svg/>") }
+    }
+  })
+}
+
+// As with `export | tee kept | long-section - --svg kept`.
+test "a file that's written while the survey is being read isn't replaced" with scenarios {
+  with_tool(() => {
+    command = scenarios.start_command("- --svg kept")
+    expect command.wait_for_exit(1s) is none
+    scenarios.write_file("kept", one_pipe)
+    command.type_text(one_pipe)
+    command.close_input()
+    expect command.wait_for_exit(1s) == 2 and command.stderr() == not_svg
+    expect scenarios.read_file("kept") == one_pipe
   })
 }
 
