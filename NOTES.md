@@ -23,6 +23,7 @@
 13. `backdrop` moves no pipe's start, and changes no verdict, none of its reasons, and no exit code.
 14. A pipe's end moves only if its drop was less than `backdrop`, and then only to the least drop that
     I allow.
+15. The sheet replaces only a file that's empty or begins as SVG.
 
 ## Other rules
 - A pipe goes over or under a crossing, whichever lets it end higher. There's no limit on depth.
@@ -65,5 +66,6 @@
 - Drains are drawn larger than life too, behind any crossing. Where a run is drawn in parts, each part
   has its own notes, and an `into` drain is in the part that has its manhole's outlet.
 - A printed slope is rounded to a tenth, a gap is rounded down, and a deepest trench is rounded up.
-- The sheet is still saved when the line is too low. It's never saved over a survey, as it only
-  replaces a file that's empty or starts with a tag, as SVG does.
+- The sheet is still saved when the line is too low.
+- A file with only a byte order mark and white space counts as empty, so the sheet replaces it. One
+  with only an XML declaration is refused, and so is SVG in UTF-16.

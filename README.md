@@ -15,6 +15,10 @@ To see a line that's too low, raise the plant's inlet:
 `--svg -` prints the sheet in place of the report. The exit code is 0 if the sewer reaches the
 plant, 1 if it's too low, 2 for a mistake in the survey or the command, and 3 if output was lost.
 
+The sheet replaces a file only if it's empty, or begins with `<svg` after any byte order mark, white
+space and one `<?xml …?>` declaration. Any other file is left untouched, with exit code 2, even an
+SVG that begins with a comment.
+
 ## The survey
 
     title Back Lane
@@ -167,7 +171,7 @@ tested.
   only against samples of a few alphabets.
 - That each crossing, drain, pipe, manhole, ring and text has a fill or an outline that stands out
   from the fills behind it. The colors are worked out from the sheet's styles, as no test renders it.
-- That the sheet is never saved over a survey.
+- Which files the sheet replaces, and that it's never saved over a survey.
 - The exit codes, and that the rest of the program finishes without a crash, on surveys of up to
   10,000 pipes.
 - That a too-low line of 500 pipes and 2,000 drains takes under ten seconds.

@@ -24,25 +24,35 @@ fn read_schedule(path: Path?) -> Schedule {
 }
 
 // A survey that comes through a pipe could be from any file, so this goes by what the file holds.
-// SVG starts with a tag, which no line of a survey does.
 fn is_replaceable(path: Path) -> Bool {
   {
     if io.stat(path)?.kind != :file { return true }
     held = io.read(path)
     content = (held.strip_prefix("\u{feff}") else held).trim()
-    content.is_empty() or content.starts_with("<")
+    content.is_empty() or after_declaration(content).starts_with("<svg")
   } catch e {
     fail Failure.lost_output("{e}")
   }
 }
 
-fn run(options: Options) -> u8 {
-  sheet_path = options.svg?.path()
+// Skips an `<?xml …?>` and the space after it, but not a look-alike such as `<?xml-stylesheet …?>`.
+fn after_declaration(content: [u8]) -> [u8] {
+  (tag, some(rest)) = content.cut('>') else return content
+  is_declaration = tag.words().first() == "<?xml".bytes and tag.ends_with("?")
+  if is_declaration { rest.trim_start() } else { content }
+}
+
+fn check_replaceable(sheet_path: Path?) {
   if sheet_path is some(path) and not is_replaceable(path) {
     fail Failure.bad_input("the sheet would overwrite a file that isn't SVG")
   }
+}
 
+fn run(options: Options) -> u8 {
+  sheet_path = options.svg?.path()
+  check_replaceable(sheet_path)
   schedule = read_schedule(options.survey.path())
+  check_replaceable(sheet_path)  // Whatever piped the survey in may have written there since.
   if options.svg is not none { write(sheet_path, sheet.svg(schedule)) }
   if options.svg is none or sheet_path is not none { write(none, report.text(schedule)) }
   if schedule.is_too_low() { 1 } else { 0 }
