@@ -877,3 +877,19 @@ test "a backdrop changes no verdict, reason or exit code" (seed: u64) with scena
     expect smoothed.stdout.cut_text("\nRun 1:").0 == plain.stdout.cut_text("\nRun 1:").0
   })
 }
+
+// Five lines, which lack the plant.
+const lane = """
+  cover 1
+  clearance 0.3
+  size 200 flattest 1:200 steepest 1:10
+  manhole A ground 50
+  pipe A W length 60 size 200
+
+  """
+
+test "a depth that's typed as the plant's invert is refused" with scenarios {
+  message = "line 6: 'W' has its invert more than 10.000 below the ground, which is at 51.500 "
+    + "there. 'invert' is a level and not a depth. If it's right, add 'confirmed'\n"
+  with_tool(() => check_refused(lane + "plant W ground 51.5 invert 2.5", message))
+}
