@@ -357,3 +357,24 @@ test "a drain is refused just if it reaches into a shaft, or is within a crossin
     }
   }
 }
+
+test "a plant is refused just if it's unconfirmed, and its invert is above ground or over 10 m down" (
+  ground: Level,
+  anywhere: Level,
+) {
+  near_limits = [-1, 0, 1, 9999, 10_000, 10_001].filter_map(depth => Level.of(ground - depth))
+  for invert in near_limits + [anywhere] {
+    levels = "ground {in_meters(ground)} invert {in_meters(invert)}"
+    text = base.replace("ground 9 invert 7", levels) + last_pipe
+    if ground - 10_000 <= invert <= ground {
+      expect parse(text).plant_invert == invert
+    } else {
+      side = if invert > ground { "above" } else { "more than 10.000 below" }
+      expect mistake_in(text)
+        == "line 5: 'Works' has its invert {side} the ground, which is at {in_meters(ground)} "
+          + "there. 'invert' is a level and not a depth. If it's right, add 'confirmed'"
+    }
+
+    expect parse(text.replace(levels, "{levels} confirmed")).plant_invert == invert
+  }
+}
