@@ -51,12 +51,15 @@ above it, and `at` is measured from its upstream manhole. Other lines can come i
 | `match crowns` | That a larger outlet's crown must be no higher than its inlets'. The default is `match inverts`. |
 | `size MM flattest SLOPE steepest SLOPE [wall MM]` | An inside diameter, and the slopes that it permits. |
 | `manhole NAME ground M` | A manhole. Exactly one pipe has to leave it. |
-| `plant NAME ground M invert M` | The existing inlet. A pipe has to arrive at or above its invert. |
+| `plant NAME ground M invert M [confirmed]` | The existing inlet. A pipe has to arrive at or above its `invert`, which is a level and not a depth. |
 | `pipe FROM TO length M size MM [cover M]` | A straight pipe, in the direction of flow. |
 | `ground at M level M` | A dip or a rise. The ground is straight between the levels that you give. |
 | `crossing NAME at M top M size MM [width MM] [clearance M] [under] [confirmed]` | A cable or a main. `top` is a level and not a depth. `size` is its outside height, and its width too unless that's given. With `under`, the sewer may not pass over it. |
 | `drain NAME at M invert M size MM [length M slope SLOPE] [confirmed]` | A house's drain or an old sewer. It starts at the level `invert`, and *arrives* lower by its fall over `length` at `slope`, rounded up to a millimeter. The sewer's crown is no higher than that. `size` is its inside diameter, and needs no `size` line. |
 | `drain NAME into MANHOLE …` | The same, but as an inlet of a manhole other than the plant, so `step` and `match crowns` apply. |
+
+A plant is refused if its invert is above its own ground, or more than 10 m below it, unless it's
+`confirmed`. A wrong invert within 10 m below the ground goes unnoticed.
 
 A crossing is refused if its top is more than 10 m below the ground at its `at`, or its underside is
 above that ground. For a real tunnel or overhead line, add `confirmed`, which lifts this check and
@@ -118,9 +121,9 @@ as high as your limits and drains allow, and starts as high as it can with that 
 - An end moves only if its drop was less than `backdrop`, and then only to the least drop.
 - Every such drop is taken up, unless the pipe would be too steep or too near a crossing.
 
-**Levels that look like slips.** A crossing, or a drain's arrival, fails its check exactly when it's
-wholly above the ground, or more than 10 m below it. That each unconfirmed one gets the check, against
-the right stretch of ground, is only tested.
+**Levels that look like slips.** A crossing, a drain's arrival or the plant's invert fails the check
+on its level exactly when it's wholly above the ground, or more than 10 m below it. That each
+unconfirmed one gets the check, against the right ground, is only tested.
 
 **The verdicts.**
 - Each pipe that ends at the plant has one, and no other pipe has any. It's counted as too low

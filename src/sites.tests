@@ -206,7 +206,7 @@ pub fn Site.text(self) -> Text {
     clearance {@clearance}e-3
     step {@step}e-3
     match {if @crowns { "crowns" } else { "inverts" }}
-    plant M0 ground {@plant_ground}e-3 invert {@invert}e-3
+    plant M0 ground {@plant_ground}e-3 invert {@invert}e-3 confirmed
 
     """
   text += drain_lines(@links, :first)

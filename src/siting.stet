@@ -1,5 +1,6 @@
-// Where a survey may put a crossing or a drain.
+// Where a survey may put a crossing, a drain or the plant's inlet.
 import ./network { Crossing, Drain, GroundPoint, Manhole, Pipe }
+import ./units { Level }
 
 // The manhole whose shaft is within a crossing's clearance, on plan. If both are, the upstream one.
 pub fn crowded_manhole(pipe: Pipe, crossing: Crossing) -> Manhole? {
@@ -60,6 +61,14 @@ pub fn doubt_about_arrival(pipe: Pipe, drain: Drain) -> Doubt? {
   )
 
   doubt_about(pipe, Extent { at: drain.distance(), bottom: drain.arrival, top: drain.arrival })
+}
+
+pub fn doubt_about_inlet(plant: Manhole, invert: Level) -> Doubt? {
+  claim (result is none) == (plant.ground - 10_000 <= invert <= plant.ground)
+
+  if invert + max_depth < plant.ground { return :too_deep(plant.ground) }
+  if invert > plant.ground { return :overhead(plant.ground) }
+  none
 }
 
 // Whether there's a doubt exactly when the extent isn't near the ground that's over it.

@@ -30,6 +30,7 @@ type Survey {
   unconfirmed: List<Unconfirmed> = [],
   drains: List<PendingDrain> = [],
   drain_names: Set<Text> = Set(),
+  slips: List<Mistake> = [],  // unlikely figures, which are reported if nothing else is wrong
 }
 
 pub fn parse(text: Str) -> Network {
@@ -47,7 +48,9 @@ pub fn parse(text: Str) -> Network {
   for statement in pipework { survey.add(statement) }
   survey.check_tops()
   survey.join_drains()
-  survey.network()
+  joined = survey.network()
+  if survey.slips.first() is some(slip) { fail slip }
+  joined
 }
 
 fn Survey.add(edit self, take statement: Statement) {
@@ -107,7 +110,12 @@ fn Survey.add_manhole(edit self, edit statement: Statement) -> Text {
 
 fn Survey.add_plant(edit self, edit statement: Statement) {
   name = @add_manhole(edit statement)
-  set_once(edit @plant, Plant { name, invert: statement.required("invert").level() }, statement)
+  invert = statement.required("invert").level()
+  set_once(edit @plant, Plant { name, invert }, statement)
+  if statement.has_flag("confirmed") { return }
+
+  doubt = siting.doubt_about_inlet(@manholes[name], invert) else return
+  @slips.push(statement.mistake("'{name}' has its invert {explain(doubt, "invert")}"))
 }
 
 fn Survey.add_pipe(edit self, edit statement: Statement) {

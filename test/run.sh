@@ -31,7 +31,7 @@ expect_text 'reaches M0 at -4992.201'
 expect_text 'Forced down by Gas, at 20.000 along the pipe from M10000 to M9999'
 
 # The line would just reach this inlet if it crossed nothing, so every crossing is a suspect.
-town '(i - 1)' | sed 's/invert 8.5/invert -4991.2/; /pipe M10000 /a crossing Duct at 45 top 7.4 size 50' |
+town '(i - 1)' | sed 's/invert 8.5/invert -4991.2 confirmed/; /pipe M10000 /a crossing Duct at 45 top 7.4 size 50' |
   expect_exit 1 "one long line that goes under two crossings"
 expect_text 'Forced down by Duct'
 expect_text 'the first crossing to force it too low is Gas, at 20.000 along the pipe from M10000 '
@@ -73,11 +73,11 @@ expect_pumps() {
   [ "$(grep -c 'pump the drain' report)" = "$1" ] || { echo "$2: expected $1 pumps"; exit 1; }
 }
 
-street 'ground 10 invert -493.1' 'for (k = 4 * i - 3; k <= 4 * i; k++) drain(k, "into M500", 8800 - k)' |
+street 'ground 10 invert -493.1 confirmed' 'for (k = 4 * i - 3; k <= 4 * i; k++) drain(k, "into M500", 8800 - k)' |
   expect_pumps 100 "2,000 drains that each lower the whole line"
 expect_text 'It would then arrive at -493.100, level with the inlet.'
 
-street 'ground 10 invert -880' '
+street 'ground 10 invert -880 confirmed' '
   print "crossing Gas at 50 top", (7950 - 1800 * (500 - i)) "e-3 size 200 confirmed"
   for (k = 4 * i - 3; k <= 4 * i; k++) drain(k, "into M500", 8700)' |
   expect_pumps 2000 "2,000 drains that each force the line under every crossing"
@@ -92,7 +92,7 @@ cover 0
 step 10000
 size 10000000 flattest 1:1 steepest 1:1
 manhole A ground 10000
-plant B ground 10000 invert -10000
+plant B ground 10000 invert -10000 confirmed
 pipe A B length 10000 size 10000000
 drain X into A invert -10000 size 10000000 length 10000 slope 1:1 confirmed
 drain Y at 0.001 invert -10000 size 1 length 10000 slope 1:1 confirmed
@@ -115,7 +115,7 @@ backdrop 10000
 size 1 flattest 1:1000000 steepest 1:1
 manhole A ground 10000
 manhole B ground 10000
-plant C ground 10000 invert -10000
+plant C ground 10000 invert -10000 confirmed
 pipe A B length 10000 size 1
 pipe B C length 10000 size 1
 drain X into B invert -0.001 size 1 confirmed
