@@ -893,3 +893,18 @@ test "a depth that's typed as the plant's invert is refused" with scenarios {
     + "there. 'invert' is a level and not a depth. If it's right, add 'confirmed'\n"
   with_tool(() => check_refused(lane + "plant W ground 51.5 invert 2.5", message))
 }
+
+test "a crossing's size or width that's typed in meters is refused" with scenarios {
+  start = "{lane}plant W ground 50 invert 47\ncrossing"
+  advice = "is in millimeters and not meters. If it's right, add 'confirmed'\n"
+  with_tool(() => {
+    check_refused(
+      "{start} Main at 30 top 48.9 size 1",
+      "line 7: 'Main' has a size of only 1. 'size' {advice}",
+    )
+    check_refused(
+      "{start} Culvert at 30 top 48.9 size 1000 width 9",
+      "line 7: 'Culvert' has a width of only 9. 'width' {advice}",
+    )
+  })
+}
