@@ -206,6 +206,38 @@ test "a crossing is refused just if it's unconfirmed, and above the ground or ov
   }
 }
 
+test "a crossing is refused just if it's unconfirmed, and under 10 mm high or wide" {
+  sizes = List.filled_by(12, at => at + 1) + [1000]
+  for size in sizes {
+    for width in sizes {
+      given = if width == size { "size {size}" } else { "size {size} width {width}" }
+      text = "{base}{last_pipe}\ncrossing X at 5 top 9 clearance 0.3 {given}"
+      if size < 10 {
+        expect mistake_in(text).starts_with("line 8: 'X' has a size of only {size}.")
+      } else if width < 10 {
+        expect mistake_in(text).starts_with("line 8: 'X' has a width of only {width}.")
+      } else {
+        expect parse(text) == parse("{text} confirmed")
+      }
+
+      expect parse("{text} confirmed").pipes[1].crossings[0].height == size
+    }
+  }
+}
+
+test "a pipe, a wall, a shaft or a drain may be under 10 mm" {
+  text = "{base}{last_pipe}\nshaft 1\ndrain X at 5 invert 9 size 1"
+  expect parse(text.replace("size 200", "size 1").replace("wall 12", "wall 1")) succeeds
+}
+
+test "any other mistake is reported before an unlikely size or inlet" {
+  sound = "{base}crossing X at 5 top 9 size 100 clearance 0.3\n"
+  slip = each(sound.replace("size 100", "size 1"), sound.replace("invert 7", "invert 70"))
+  other = each("", "{last_pipe} m", "{last_pipe}\ncrossing Y at 5 top 90 size 10 clearance 0")
+  expect parse(sound + other) fails Mistake { .. }
+  expect mistake_in(slip + other) == mistake_in(sound + other)
+}
+
 test "a crossing is refused just if it's within its clearance of a shaft" (seed: u64) {
   site = random_site(seed, each(Kind.tiny, :full_size))
   (link, other) = pick_crossing(site, seed) else return
