@@ -24,7 +24,8 @@
 14. A pipe's end moves only if its drop was less than `backdrop`, and then only to the least drop that
     I allow.
 15. The sheet replaces only a file that's empty or begins as SVG.
-16. Unless I confirmed it, no plant's invert is accepted above its ground or more than 10 m below it.
+16. Unless I confirmed it, no plant's invert is accepted above its ground or more than 10 m below it,
+    and no crossing under 10 mm high or wide.
 
 ## Other rules
 - A pipe goes over or under a crossing, whichever lets it end higher. There's no limit on depth.
@@ -42,7 +43,8 @@
 - A drain that overlaps a crossing on plan is refused, even if the clearance is 0. Drains aren't
   checked against each other. A drain's `length`, like a pipe's, can't be 0.
 - Drains' names are compared exactly, without their quotes, so `Lodge` and `lodge` are two names.
-- An unlikely invert at the plant is reported only if the survey has no other mistake.
+- An unlikely invert at the plant, and then a crossing's unlikely size or width, is reported only if
+  the survey has no other mistake. A width is judged as it's written, so 9 is too small.
 - Cover and clearance have no defaults. A survey that needs one and doesn't give it is refused.
 - A number finer than a millimeter, or beyond 10 km, is refused. So is a pipe with no fall in whole
   millimeters between its permitted slopes, and a slope outside 1:1 to 1:1000000.

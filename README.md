@@ -62,9 +62,10 @@ A plant is refused if its invert is above its own ground, or more than 10 m belo
 `confirmed`. A wrong invert within 10 m below the ground goes unnoticed.
 
 A crossing is refused if its top is more than 10 m below the ground at its `at`, or its underside is
-above that ground. For a real tunnel or overhead line, add `confirmed`, which lifts this check and
-does nothing else. A wrong `top` inside that range goes unnoticed, as a depth may on low-lying
-ground.
+above that ground. It's refused too if its `size` or `width` is less than 10, as that was probably
+meant as meters. For a real tunnel, overhead line or thin wire, add `confirmed`, which lifts both
+checks and does nothing else. A wrong `top` inside that range goes unnoticed, as a depth may on
+low-lying ground, and so does a wrong size of 10 or more. No other size gets this check.
 
 A crossing is also refused if either edge is nearer, on plan, than its clearance to the shaft at
 either end of its pipe. That's so at any level, and even if it's `confirmed`. A shaft is centered on
@@ -159,6 +160,7 @@ tested.
 ## What's only tested
 - Reading the survey, working out where each drain arrives, and putting the pipes in order. The order
   is also checked on every run.
+- Which crossings are refused as too small, and the message.
 - Which crossings are refused as too near a shaft, and the message. The type of a pipe also rules out
   any that's too near its shafts, as they were read.
 - Which drains are refused as too near a shaft or a crossing, or for their names, and the messages.

@@ -908,3 +908,73 @@ test "a crossing's size or width that's typed in meters is refused" with scenari
     )
   })
 }
+
+test "an inlet may be exactly 10 m down, and a crossing exactly 10 mm" with scenarios {
+  input = """
+    cover 1
+    clearance 0.3
+    size 200 flattest 1:200 steepest 1:10
+    manhole A ground 50
+    plant W ground 50 invert 40
+    pipe A W length 60 size 200
+      crossing Fiber at 30 top 48.9 size 10
+    """
+  stdout = """
+    Sewer to W
+
+    DRAINS BY GRAVITY: the pipe from A reaches W at 48.239, 8.239 above the inlet at 40.000.
+
+    Run 1: A to W
+
+    Manhole  Distance  Ground level  Invert in  Invert out  Drop  Trench depth in  Trench depth out
+    A           0.000        50.000          -      48.540     -                -             1.460
+    W          60.000        50.000     48.239           -     -            1.761                 -
+
+    Pipe    Size (mm)  Length   Fall    Slope  Deepest trench
+    A to W        200  60.000  0.301  1:199.3           1.761
+
+    Fiber at 30.000, top 48.900: the sewer passes under it, 0.300 clear (needs 0.300).
+
+    """
+  drawing = """
+    <?xml version="1.0" encoding="UTF-8"?>
+    <svg width="10" height="10"></svg>
+
+    """
+  with_tool(() => {
+    scenarios.write_file("old.svg", drawing)
+    expect run_command("- --svg old.svg", input: input) == CommandResult { exit_code: 0, stdout }
+  })
+}
+
+test "a deeper inlet and a smaller crossing may be confirmed" with scenarios {
+  input = """
+    cover 1
+    clearance 0.3
+    size 200 flattest 1:200 steepest 1:10
+    manhole A ground 50
+    plant W ground 50 invert 39.999 confirmed
+    pipe A W length 60 size 200
+      crossing Wire at 30 top 49.5 size 9 confirmed
+    """
+  stdout = """
+    Sewer to W
+
+    DRAINS BY GRAVITY: the pipe from A reaches W at 48.500, 8.501 above the inlet at 39.999.
+
+    Run 1: A to W
+
+    Manhole  Distance  Ground level  Invert in  Invert out  Drop  Trench depth in  Trench depth out
+    A           0.000        50.000          -      48.800     -                -             1.200
+    W          60.000        50.000     48.500           -     -            1.500                 -
+
+    Pipe    Size (mm)  Length   Fall    Slope  Deepest trench
+    A to W        200  60.000  0.300  1:200.0           1.500
+
+    Wire at 30.000, top 49.500: the sewer passes under it, 0.640 clear (needs 0.300).
+
+    """
+  with_tool(() => {
+    expect run_command("-", input: input) == CommandResult { exit_code: 0, stdout }
+  })
+}

@@ -3,7 +3,7 @@ import graph
 import ./network { Crossing, Drain, GroundPoint, Manhole, Network, Pipe, PipeSize }
 import ./siting { Doubt, max_depth }
 import ./statements { Mistake, Statement }
-import ./units { Distance, Level, meters }
+import ./units { Distance, Length, Level, meters }
 
 data Plant { name: Text, invert: Level }
 
@@ -205,7 +205,19 @@ fn Survey.add_crossing(edit self, edit statement: Statement) {
   pipe.crossings.insert(pipe.crossings.partition_point(other => other.at() <= at), crossing)
   if not statement.has_flag("confirmed") {
     @unconfirmed.push(Unconfirmed { line: statement.line, pipe: @pipes.size - 1, crossing })
+    @check_size(statement, name, "size", height)
+    @check_size(statement, name, "width", width)
   }
+}
+
+// A crossing that's any smaller was probably measured in meters.
+const min_crossing_size = 10
+
+fn Survey.check_size(edit self, statement: Statement, name: Str, key: Str, size: Length) {
+  if size >= min_crossing_size { return }
+  message = "'{name}' has a {key} of only {size}. '{key}' is in millimeters and not meters. If "
+    + "it's right, add 'confirmed'"
+  @slips.push(statement.mistake(message))
 }
 
 fn Survey.check_tops(self) {

@@ -183,7 +183,7 @@ fn opening(text: Str, other: Obstacle) -> Text {
   "line {index + 1}: '{other.name}'"
 }
 
-test "a crossing is refused just if it's unconfirmed, and above the ground or over 10 m down" (
+test "a top is refused just if it's unconfirmed, and above the ground or over 10 m down" (
   seed: u64,
 ) {
   site = random_site(seed, each(Kind.tiny, :full_size))
@@ -199,6 +199,8 @@ test "a crossing is refused just if it's unconfirmed, and above the ground or ov
         expect mistake_in(text).starts_with("{opening(text, other)} is more than 10.000 below")
       } else if F64(moved.top - moved.size) > ground {
         expect mistake_in(text).starts_with("{opening(text, other)} is above the ground")
+      } else if other.size < 10 {
+        expect mistake_in(text).starts_with("{opening(text, other)} has a size of only")
       } else {
         expect parse(text) == confirmed
       }
