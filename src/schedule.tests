@@ -285,6 +285,21 @@ test "whatever is wholly to blame for a line that's too low is named" (seed: u64
   }
 }
 
+// This reads the reasons as the engineer does, without knowing which crossing the program means.
+test "an arrival without a crossing is for the one that was named last" (seed: u64) {
+  site = with_inlet_missed(random_site(seed, each(Kind.tiny, :crowded, :tiny_fed)), seed)
+  names = site.links.flat_map(link => link.obstacles.map(other => other.name))
+  var named = ""
+  for reason in printed_reasons(Model(site), 1) {
+    words = reason.words().map(word => Text(word.trim_chars(punctuation)))
+    if words.last_where(word => names.has(word)) is some(name) { named = name }
+    if not reason.starts_with("Without") { continue }
+
+    eased = with_only(site, other => other.name != named)
+    expect names.has(named) and reason.ends_with("it would arrive at {eased.arrival(1)}.")
+  }
+}
+
 // Lays the network again with only the named constraint, and all other ground far above it.
 fn check_causes(site: Site) {
   network = survey.parse(Site { ..site, invert: 999 }.text())
