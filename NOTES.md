@@ -26,6 +26,8 @@
 15. The sheet replaces only a file that's empty or begins as SVG.
 16. Unless I confirmed it, no plant's invert is accepted above its ground or more than 10 m below it,
     and no crossing under 10 mm high or wide.
+17. Each arrival "without" a crossing is for the one that its sentence names, or else for the last one
+    named before it.
 
 ## Other rules
 - A pipe goes over or under a crossing, whichever lets it end higher. There's no limit on depth.

@@ -92,6 +92,11 @@ clearance of a crossing.** Only the table's drop shows that.
 The tables, the gaps in the notes and the drawing use the new levels. The verdicts, their reasons and
 the exit code are the same as without `backdrop`.
 
+## What to move
+If a crossing forces a line too low, you're told where it would arrive "Without that crossing". If the
+pipe also "can't lie flatter" because of a second one, the first is named, with its distance along its
+own pipe, as in "Without Gas at 50.000".
+
 ## What to pump
 If a line is too low, its drains are taken away, and then put back in the order that you wrote them.
 Each one that would make the line too low is left out, and named as one to pump. That isn't always
@@ -166,10 +171,10 @@ tested.
 - Which drains are refused as too near a shaft or a crossing, or for their names, and the messages.
 - That `backdrop` changes no word of a verdict or its reasons.
 - The report: that each pipe is in one run, and that each figure and sentence is right and in its
-  place. That includes where the line would arrive without a crossing or with no drains, what
-  first forces it too low, and that no later pipe has a constraint that binds. It's compared with a
-  model that tries every level, on tiny generated sewers. Which of a pipe's constraints is named when
-  they tie has only examples.
+  place. That includes where the line would arrive without a crossing or with no drains, which
+  crossing that means, what first forces it too low, and that no later pipe has a constraint that
+  binds. It's compared with a model that tries every level, on tiny generated sewers. Which of a
+  pipe's constraints is named when they tie has only examples.
 - The sheet, which is read back and measured on generated sewers, both tiny and full-size: its tables
   and verdicts, that things are drawn and ringed where they belong, that no texts overlap, and that
   nothing is painted over a crossing except another that's no larger. The widths of text are checked

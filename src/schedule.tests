@@ -135,7 +135,8 @@ fn true_reasons(
 
     if limit is :obstacle(named) {
       eased = with_only(site, other => other != named)
-      sentences.push("Without that crossing, it would arrive at {eased.arrival(last)}.")
+      meant = if over is none { "that crossing" } else { "{named.name} at {in_meters(named.at)}" }
+      sentences.push("Without {meant}, it would arrive at {eased.arrival(last)}.")
     }
 
     for ending in true_endings(expected, last, limit, over) { found.push(sentences + ending) }

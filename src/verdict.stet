@@ -81,8 +81,14 @@ pub fn Arrival.reasons(self, network: Network) -> List<Text> {
     )
   }
 
-  if cause.arrival_without is some(level) {
-    sentences.push("Without that crossing, it would arrive at {against_inlet(network, level)}.")
+  if cause.arrival_without is some(level) and cause.constraint is :crossing(crossing) {
+    meant = if cause.steepened_by is none {
+      "that crossing"
+    } else {
+      "{crossing.name} at {meters(crossing.at())}"
+    }
+
+    sentences.push("Without {meant}, it would arrive at {against_inlet(network, level)}.")
   }
 
   if @culprit is some(culprit) { sentences.append(accuse(network, culprit)) }

@@ -52,7 +52,7 @@ test "a crossing is named, with what moving it would gain" {
     == "Forced down by Gas, at 40.100 along the pipe from A to B, which has to pass 0.300 under it."
   expect sentences[2] == "That pipe can't lie flatter, as it has to pass over Cable."
   expect sentences[4]
-    == "Without that crossing, it would arrive at 7.800, 0.300 above the inlet at 7.500."
+    == "Without Gas at 40.100, it would arrive at 7.800, 0.300 above the inlet at 7.500."
 }
 
 // The line would pass over this cable with 0.9 m to spare, but anything that takes it down by a
