@@ -87,6 +87,25 @@ street 'ground -498 invert -499.2' '
   if (i == 1) drain(2000, "at 90", -503000)' |
   expect_pumps 1 "2,000 drains on one steep pipe"
 
+# Prints a tree of 500 pipes and 2,000 drains on a hillside at 8%. The arguments are the spacing of
+# the ground levels, and awk for how far the one at distance a is above the even slope.
+hillside() {
+  printf 'cover 1\nsize 200 flattest 1:200 steepest 1:10\nplant M0 ground 10 invert 8.5\n'
+  awk -v gap="$1" 'BEGIN { srand(1); g[0] = 10; for (i = 1; i <= 500; i++) {
+    to = int(i / 2); g[i] = g[to] + 8
+    printf "manhole M%d ground %d\npipe M%d M%d length 100 size 200\n", i, g[i], i, to
+    for (a = gap; a < 100; a += gap)
+      printf "ground at %.2f level %.3f\n", a, g[i] - 0.08 * a + ('"$2"')
+    for (k = 1; k <= 4; k++)
+      printf "drain D%d-%d at %d invert %.3f size 100\n", i, k, 20 * k, g[i] - 1 - 2.1 * k
+  } }'
+}
+
+hillside 0.5 0 | expect_pumps 1 "a hillside with a level every 0.5 m"
+hillside 0.25 0 | expect_pumps 1 "a hillside with a level every 0.25 m"
+hillside 0.25 '0.1 * rand() - 0.05' | expect_pumps 1 "a rough hillside"
+expect_text 'pump the drain from D1-4'
+
 expect_exit 1 "the deepest drains" <<END
 cover 0
 step 10000
