@@ -90,7 +90,8 @@ street 'ground -498 invert -499.2' '
 # Prints a tree of 500 pipes and 2,000 drains on a hillside at 8%. The arguments are the spacing of
 # the ground levels, and awk for how far the one at distance a is above the even slope.
 hillside() {
-  printf 'cover 1\nsize 200 flattest 1:200 steepest 1:10\nplant M0 ground 10 invert 8.5\n'
+  printf 'cover 1\nclearance 0.3\nsize 200 flattest 1:200 steepest 1:10\n'
+  printf 'plant M0 ground 10 invert 8.5\n'
   awk -v gap="$1" 'BEGIN { srand(1); g[0] = 10; for (i = 1; i <= 500; i++) {
     to = int(i / 2); g[i] = g[to] + 8
     printf "manhole M%d ground %d\npipe M%d M%d length 100 size 200\n", i, g[i], i, to
@@ -105,6 +106,18 @@ hillside 0.5 0 | expect_pumps 1 "a hillside with a level every 0.5 m"
 hillside 0.25 0 | expect_pumps 1 "a hillside with a level every 0.25 m"
 hillside 0.25 '0.1 * rand() - 0.05' | expect_pumps 1 "a rough hillside"
 expect_text 'pump the drain from D1-4'
+
+# The ground's shape mustn't matter. In a hollow, one level after another holds a pipe down.
+hillside 0.25 'a * (a - 100) / 5000' | expect_pumps 1 "a hillside of hollows"
+hillside 0.25 'a * (100 - a) / 5000' | expect_pumps 1 "a hillside of humps"
+hillside 0.25 '0.3 * sin(a + i)' | expect_pumps 1 "a hillside of furrows"
+hillside 0.25 '0.08 * (a % 10)' | expect_pumps 1 "a hillside of terraces"
+
+# To find the crossing that's to blame, the whole line is laid again and again.
+hillside 0.25 'a * (a - 100) / 5000 + 0.1 * rand() - 0.05' |
+  awk '1; /^manhole/ { g = $4 } /^pipe/ { print "crossing Gas at 90 top", g - 9.2, "size 200" }' |
+  sed '/^plant/s/8.5/8.2/' | expect_pumps 1 "rough hollows with a main under each"
+expect_text 'Forced down by Gas, at 90.000 along the pipe from M1 to M0'
 
 expect_exit 1 "the deepest drains" <<END
 cover 0
