@@ -103,6 +103,11 @@ Each one that would make the line too low is left out, and named as one to pump.
 the fewest pumps, but none on the list can be spared. If the line is too low even with no drains,
 you're told so instead. The tables, the drawing and the exit code are always those with every drain.
 
+## How long it takes
+A too-low line of 500 pipes and 2,000 drains takes under ten seconds. That's promised for pipes of up
+to 100 m each, on level ground or a hillside, with a ground level as often as every 0.25 m, whether
+smooth or rough. Longer pipes take longer, and no time is set for one of a kilometer or more.
+
 ## What's proved
 The proofs start from the manholes, pipes, drains and limits as they were read, and end at the
 numbers that are worked out from them. Reading the survey, and putting the right number and the right
@@ -184,6 +189,7 @@ tested.
 - Which files the sheet replaces, and that it's never saved over a survey.
 - The exit codes, and that the rest of the program finishes without a crash, on surveys of up to
   10,000 pipes.
-- That a too-low line of 500 pipes and 2,000 drains takes under ten seconds.
+- The ten seconds, on level ground and on hillsides that are even, rough, hollow, humped, furrowed or
+  terraced.
 
 It doesn't check that the pipes are large enough for the flow.

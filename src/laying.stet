@@ -1,8 +1,8 @@
 // Finds the shallowest levels for one pipe.
 import ./network { Crossing, Drain, GroundPoint, Levels, Pipe }
 import ./rules {
-  has_permitted_slope, is_above, is_acceptable, is_below, is_clear, is_covered, misses, picks_up,
-  picks_up_all,
+  has_permitted_slope, is_above, is_acceptable, is_below, is_clear, is_covered, is_covered_at,
+  misses, picks_up, picks_up_all,
 }
 import ./units { Distance, max_millimeters }
 
@@ -64,8 +64,11 @@ fn lay_under(pipe: Pipe, ceiling: Int, drains: [Drain]) -> Levels {
   greatest_fall = pipe.size.steepest.greatest_fall(pipe.length)
   top = min(ceiling, pipe.from.ground - pipe.cover - pipe.height())
 
-  var best = highest_with_fall(pipe, top_under(pipe, top, least_fall, drains), least_fall)
+  var dip = dip_from(pipe, least_fall)
+  var best =
+    highest_with_fall(pipe, top_under(pipe, top, least_fall, drains), least_fall, dip.point)
   for fall in least_fall + 1..greatest_fall + 1 {
+    invariant every later in fall..=dip.last_fall { is_tightest(pipe, later, dip.point) }
     invariant every start: Int, end: Int {
       if start <= top
           and least_fall <= start - end < fall
@@ -76,11 +79,41 @@ fn lay_under(pipe: Pipe, ceiling: Int, drains: [Drain]) -> Levels {
     }
 
     if top - fall < best.end { break }  // This fall and all greater ones would end lower.
-    levels = highest_with_fall(pipe, top_under(pipe, top, fall, drains), fall)
+    if fall > dip.last_fall { dip = dip_from(pipe, fall) }
+    levels = highest_with_fall(pipe, top_under(pipe, top, fall, drains), fall, dip.point)
     if levels.end >= best.end { best = levels }
   }
 
   best
+}
+
+// The surveyed point that leaves a pipe the least cover, at each fall up to `last_fall`. It seldom
+// changes, so the search needn't try all of a terrain model's points at every fall.
+data Dip { point: GroundPoint?, last_fall: Int }
+
+// Whether a pipe with this fall has no more cover at `point` than at any other surveyed one.
+spec fn is_tightest(pipe: Pipe, fall: Int, point: GroundPoint?) -> Bool {
+  tightest = point else return pipe.surveyed.is_empty()
+  pipe.surveyed.has(tightest) and every other in pipe.surveyed {
+    tightest.level * pipe.length + fall * tightest.at <= other.level * pipe.length + fall * other.at
+  }
+}
+
+fn dip_from(pipe: Pipe, fall: Distance) -> Dip {
+  claim result.last_fall >= fall
+  claim every later in fall..=result.last_fall { is_tightest(pipe, later, result.point) }
+
+  var last_fall: Int = max_millimeters
+  point = pipe.surveyed.min_by(other => other.level * pipe.length + fall * other.at)
+    else return Dip { point: none, last_fall }
+
+  // As the pipe steepens, only a point that's further upstream can take over.
+  for other in pipe.surveyed {
+    if other.at >= point.at { continue }
+    last_fall = min(last_fall, (other.level - point.level) * pipe.length / (point.at - other.at))
+  }
+
+  Dip { point, last_fall }
 }
 
 // Lowers a pipe with this fall from `top` until these drains can fall in, and returns its start.
@@ -101,7 +134,8 @@ fn top_under(pipe: Pipe, top: Int, fall: Distance, drains: [Drain]) -> Int {
 }
 
 // Lowers a pipe with this fall from `top` until nothing is in its way.
-fn highest_with_fall(pipe: Pipe, top: Int, fall: Distance) -> Levels {
+fn highest_with_fall(pipe: Pipe, top: Int, fall: Distance, tightest: GroundPoint?) -> Levels {
+  proved require is_tightest(pipe, fall, tightest)
   proved require is_below(pipe, top, top, 0, pipe.from.ground - pipe.cover)
   proved require -max_level <= top <= max_millimeters
   claim terminates
@@ -114,7 +148,7 @@ fn highest_with_fall(pipe: Pipe, top: Int, fall: Distance) -> Levels {
   }
 
   var start = min(top, pipe.to.ground - pipe.cover - pipe.height() + fall)
-  for point in pipe.surveyed {
+  if tightest is some(point) {
     start = min(start, highest_start_under_ground(pipe, fall, point))
   }
 
