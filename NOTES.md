@@ -1,9 +1,8 @@
 # Notes
 
 ## Open questions
-- What if taking up a small drop would bring a pipe within the clearance of a crossing that it passes
-  over? `backdrop` would lower it, but rule 4 forbids that, so the pipe is left just as it was, like
-  one that would be too steep. Its small drop stays in the table, and nothing says why.
+- What if two crossings of one pipe have the same name and the same `at`, one above the other? The
+  reasons give only a name and a distance, so they don't tell those two apart.
 
 ## Rules that must always hold
 1. No pipe runs uphill. Each one falls, within the slopes that I permit.
@@ -60,6 +59,7 @@
 - If that involves a crossing, the sheet also names and rings whatever else first made the line too
   low. That's the cover or a drain, if it's too low with no crossings. Otherwise it's the crossing
   that takes it below the inlet when they're put back one by one, working downstream.
+- A crossing that's listed twice, alike in every figure, counts as one in an arrival "without" it.
 - Being a drain to pump, or the constraint after "Even with no drains", doesn't get a thing ringed.
 - When a pipe is squeezed over one crossing and under something else, those two are named. A third
   constraint that only closes a slot of under a millimeter between them is a tie, so it's named only

@@ -863,6 +863,54 @@ test "a line that's too low has its drops taken up, and the same reasons" with s
   })
 }
 
+test "a pipe that a backdrop would bring too near a crossing is left as it was" with scenarios {
+  input = """
+    cover 1.2
+    clearance 0.3
+    size 150 flattest 1:100 steepest 1:15 wall 10
+    backdrop 0.6
+    manhole A ground 52.4
+    manhole B ground 52
+    manhole C ground 52.05
+    plant Works ground 51.4 invert 49.7
+    pipe A B length 40 size 150
+      crossing Gas at 30 top 50.242 size 100
+    pipe C B length 30 size 150
+    pipe B Works length 45 size 150
+    """
+  stdout = """
+    Sewer to Works
+
+    DRAINS BY GRAVITY: the pipe from B reaches Works at 49.940, 0.240 above the inlet at 49.700.
+
+    Run 1: A to Works
+
+    Manhole  Distance  Ground level  Invert in  Invert out   Drop  Trench depth in  Trench depth out
+    A           0.000        52.400          -      51.040      -                -             1.360
+    B          40.000        52.000     50.640      50.390  0.250            1.360             1.610
+    Works      85.000        51.400     49.940           -      -            1.460                 -
+
+    Pipe        Size (mm)  Length   Fall    Slope  Deepest trench
+    A to B            150  40.000  0.400  1:100.0           1.360
+    B to Works        150  45.000  0.450  1:100.0           1.610
+
+    Gas at 30.000, top 50.242: the sewer passes over it, 0.487 clear (needs 0.300).
+
+    Run 2: C to B
+
+    Manhole  Distance  Ground level  Invert in  Invert out   Drop  Trench depth in  Trench depth out
+    C           0.000        52.050          -      50.690      -                -             1.360
+    B          30.000        52.000     50.390      50.390  0.000            1.610             1.610
+
+    Pipe    Size (mm)  Length   Fall    Slope  Deepest trench
+    C to B        150  30.000  0.300  1:100.0           1.610
+
+    """
+  with_tool(() => {
+    expect run_command("-", input: input) == CommandResult { exit_code: 0, stdout }
+  })
+}
+
 test "a second backdrop is refused" with scenarios {
   input = "backdrop 0.6\n{street}backdrop 0.5"
   with_tool(() => check_refused(input, "line 8: 'backdrop' is given twice\n"))
