@@ -1,8 +1,8 @@
 // Finds the shallowest levels for one pipe.
 import ./network { Crossing, Drain, GroundPoint, Levels, Pipe }
 import ./rules {
-  has_permitted_slope, is_above, is_acceptable, is_below, is_clear, is_covered, is_covered_at,
-  misses, picks_up, picks_up_all,
+  has_permitted_slope, is_above, is_acceptable, is_below, is_clear, is_covered, misses, picks_up,
+  picks_up_all,
 }
 import ./units { Distance, max_millimeters }
 
