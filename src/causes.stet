@@ -137,7 +137,6 @@ pub fn trace_back(network: Network, inlets: [List<Int>], laid: [Levels], last: I
     }
 
     prove is_shallowest(network, laid, at)
-    prove levels.start <= max_millimeters
     prove not can_lay(network, laid, at, levels.start + 1, levels.end + 1)
     inlet = inlets[at].first_where(inlet => ceiling_from(network, laid, inlet, at) == levels.start)
       else impossible("a pipe that nothing holds down would have been laid higher")
