@@ -19,6 +19,15 @@ The sheet replaces a file only if it's empty, or begins with `<svg` after any by
 space and one `<?xml …?>` declaration. Any other file is left untouched, with exit code 2, even an
 SVG that begins with a comment.
 
+## What to watch for
+- **List a main under each pipe that it crosses.** A pipe is kept clear only of the crossings that are
+  listed under it.
+- **Run the program again after each change.** The reasons may not name everything that holds a line
+  too low, such as a second branch.
+- **Give different names to two crossings of one pipe that have the same `at`.** The reasons give only
+  a name and a distance, so they don't tell two such crossings apart if they share a name.
+- The program doesn't check that the pipes are large enough for the flow.
+
 ## The survey
 
     title Back Lane
@@ -191,5 +200,3 @@ tested.
   10,000 pipes.
 - The ten seconds, on level ground and on hillsides that are even, rough, hollow, humped, furrowed or
   terraced.
-
-It doesn't check that the pipes are large enough for the flow.
