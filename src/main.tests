@@ -2,21 +2,62 @@
 import server/scenarios { CommandResult, run_command }
 import ./sites { Site, random_site }
 
-const one_pipe = """
-  cover 1
-  size 200 flattest 1:100 steepest 1:20
-  manhole A ground 10
-  plant Works ground 10 invert 7.5
-  pipe A Works length 50 size 200
+// Each of these is three lines, and is named for its one size of pipe.
+const limits_150 = "cover 1.2\nclearance 0.3\nsize 150 flattest 1:100 steepest 1:15 wall 10\n"
+const limits_200 = "cover 1\nclearance 0.3\nsize 200 flattest 1:200 steepest 1:10\n"
 
-  """
+const no_clearance = "cover 1\nsize 200 flattest 1:100 steepest 1:20\n"
 
-const blocked = one_pipe + "crossing Gas at 20 top 8.3 size 200 clearance 0.3\n"
+// Sewers of one pipe, from manhole A to the plant. `ground` is A's, and `levels` are the plant's.
+table Sewer | limits: Str  | ground: Int | plant: Str | levels: Str               | length: Int | bore: Int {
+  yard      | no_clearance | 10          | "Works"    | "ground 10 invert 7.5"    | 50          | 200
+  street    | limits_150   | 52          | "Works"    | "ground 51.4 invert 48.5" | 60          | 150
+  lane      | limits_200   | 50          | "W"        | "ground 50 invert 48"     | 60          | 200
+}
+
+// The sewer's limits and three more lines, so a line that's added to a street or a lane is line 7.
+fn one_pipe(sewer: Sewer, plant_levels: Str? = none) -> Text {
+  (manhole, plant, pipe) = lines_of(sewer, plant_levels else sewer.levels)
+  "{sewer.limits}{manhole}\n{plant}\n{pipe}\n"
+}
+
+// The same, but it ends with the plant, and no line break.
+fn with_plant_last(sewer: Sewer, plant_levels: Str) -> Text {
+  (manhole, plant, pipe) = lines_of(sewer, plant_levels)
+  "{sewer.limits}{manhole}\n{pipe}\n{plant}"
+}
+
+fn lines_of(sewer: Sewer, plant_levels: Str) -> (Text, Text, Text) {
+  (
+    "manhole A ground {sewer.ground}",
+    "plant {sewer.plant} {plant_levels}",
+    "pipe A {sewer.plant} length {sewer.length} size {sewer.bore}",
+  )
+}
+
+// The machine starts with these two surveys, in files of the same names.
+const good = one_pipe(:yard)
+const low = good + "crossing Gas at 20 top 8.3 size 200 clearance 0.3\n"
 
 const not_svg = "long-section: the sheet would overwrite a file that isn't SVG\n"
 
 fn with_tool(scene: fn()) {
-  scenarios.run(main, autostart: false, files: [("good", one_pipe), ("low", blocked)], scene)
+  scenarios.run(main, autostart: false, files: [("good", good), ("low", low)], scene)
+}
+
+// Pipes a survey in, and expects just this report.
+fn check_report(input: Str, stdout: Str, exit_code: u8) {
+  with_tool(() => {
+    expect run_command("-", input: input) == CommandResult { exit_code, stdout }
+  })
+}
+
+// Expects a message that begins with `opening`, and no report or sheet. It goes inside `with_tool`.
+fn check_refused(input: Str, opening: Str) {
+  refusal = run_command("- --svg out.svg", input: input)
+  expect refusal.exit_code == 2 and refusal.stdout == ""
+  expect refusal.stderr.starts_with("long-section: {opening}")
+  expect scenarios.read_file("out.svg") is none
 }
 
 test "a line that's too low gets its whole report, and exit code 1" with scenarios {
@@ -48,7 +89,7 @@ test "a line that drains exits with 0, from a file or standard input" with scena
   with_tool(() => {
     from_file = run_command("good")
     expect from_file.exit_code == 0 and from_file.stdout.contains("DRAINS BY GRAVITY")
-    expect run_command("-", input: one_pipe) == from_file
+    expect run_command("-", input: good) == from_file
   })
 }
 
@@ -80,14 +121,14 @@ test "the sheet is saved or printed, even if the line is too low" with scenarios
 test "the sheet never replaces the survey" with scenarios {
   with_tool(() => {
     expect run_command("good --svg ./good") == CommandResult { exit_code: 2, stderr: not_svg }
-    expect scenarios.read_file("good") == one_pipe
+    expect scenarios.read_file("good") == good
   })
 }
 
 test "the sheet doesn't replace a survey that came through standard input" with scenarios {
   with_tool(() => {
-    expect run_command("- --svg good", input: one_pipe).exit_code == 2
-    expect scenarios.read_file("good") == one_pipe
+    expect run_command("- --svg good", input: good).exit_code == 2
+    expect scenarios.read_file("good") == good
   })
 }
 
@@ -101,7 +142,7 @@ test "the sheet doesn't replace a LandXML export" with scenarios {
     """
   with_tool(() => {
     scenarios.write_file("site.xml", export)
-    expect run_command("- --svg site.xml", input: one_pipe)
+    expect run_command("- --svg site.xml", input: good)
       == CommandResult { exit_code: 2, stderr: not_svg }
     expect scenarios.read_file("site.xml") == export
   })
@@ -180,11 +221,11 @@ test "a file that's written while the survey is being read isn't replaced" with 
   with_tool(() => {
     command = scenarios.start_command("- --svg kept")
     expect command.wait_for_exit(1s) is none
-    scenarios.write_file("kept", one_pipe)
-    command.type_text(one_pipe)
+    scenarios.write_file("kept", good)
+    command.type_text(good)
     command.close_input()
     expect command.wait_for_exit(1s) == 2 and command.stderr() == not_svg
-    expect scenarios.read_file("kept") == one_pipe
+    expect scenarios.read_file("kept") == good
   })
 }
 
@@ -194,24 +235,8 @@ test "a sheet that can't be saved exits with 3" with scenarios {
   })
 }
 
-// Three lines.
-const limits = """
-  cover 1.2
-  clearance 0.3
-  size 150 flattest 1:100 steepest 1:15 wall 10
-
-  """
-
-// Six lines. The ground falls by 10 mm in each meter, and is at 51.7 halfway.
-const street = limits + """
-  manhole A ground 52
-  plant Works ground 51.4 invert 48.5
-  pipe A Works length 60 size 150
-
-  """
-
 test "a depth that's typed as a level is refused, with no report or sheet" with scenarios {
-  input = street + "crossing Gas at 30 top 1.2 size 180"
+  input = one_pipe(:street) + "crossing Gas at 30 top 1.2 size 180"
   stderr = "long-section: line 7: 'Gas' is more than 10.000 below the ground, which is at 51.700 "
     + "there. 'top' is a level and not a depth. If it's right, add 'confirmed'\n"
   with_tool(() => {
@@ -221,7 +246,7 @@ test "a depth that's typed as a level is refused, with no report or sheet" with 
 }
 
 test "given its level, the main is passed under" with scenarios {
-  input = street + "crossing Gas at 30 top 50.5 size 180"
+  input = one_pipe(:street) + "crossing Gas at 30 top 50.5 size 180"
   stdout = """
     Sewer to Works
 
@@ -239,13 +264,11 @@ test "given its level, the main is passed under" with scenarios {
     Gas at 30.000, top 50.500: the sewer passes under it, 0.300 clear (needs 0.300).
 
     """
-  with_tool(() => {
-    expect run_command("-", input: input) == CommandResult { exit_code: 0, stdout }
-  })
+  check_report(input, stdout, exit_code: 0)
 }
 
 test "a crossing may be confirmed, exactly 10 m down or resting on the ground" with scenarios {
-  input = street + """
+  input = one_pipe(:street) + """
     crossing Tunnel at 10 top 30 size 3000 confirmed
     crossing Culvert at 30 top 41.5 size 1000
     crossing Steam at 45 top 51.65 size 200
@@ -270,38 +293,29 @@ test "a crossing may be confirmed, exactly 10 m down or resting on the ground" w
     Steam at 45.000, top 51.650: the sewer passes under it, 1.299 clear (needs 0.300).
 
     """
-  with_tool(() => {
-    expect run_command("-", input: input) == CommandResult { exit_code: 0, stdout }
-  })
-}
-
-fn check_refused(input: Str, opening: Str) {
-  refusal = run_command("- --svg out.svg", input: input)
-  expect refusal.exit_code == 2 and refusal.stdout == ""
-  expect refusal.stderr.starts_with("long-section: {opening}")
-  expect scenarios.read_file("out.svg") is none
+  check_report(input, stdout, exit_code: 0)
 }
 
 test "a top that's out of range is refused, even by less than a millimeter" with scenarios {
   with_tool(() => {
     check_refused(
-      street + "crossing Gas at 30 top 505 size 180",
+      one_pipe(:street) + "crossing Gas at 30 top 505 size 180",
       "line 7: 'Gas' is above the ground, which is at 51.700 there. 'top' is a level and not a "
         + "depth. If it's right, add 'confirmed'\n",
     )
     check_refused(
-      street + "crossing Steam at 45.1 top 51.65 size 200\nground at 30 level 51.5",
+      one_pipe(:street) + "crossing Steam at 45.1 top 51.65 size 200\nground at 30 level 51.5",
       "line 7: 'Steam' is above the ground, which is at 51.449 there.",
     )
     check_refused(
-      street + "crossing Culvert at 29.97 top 41.7 size 1000",
+      one_pipe(:street) + "crossing Culvert at 29.97 top 41.7 size 1000",
       "line 7: 'Culvert' is more than 10.000 below the ground, which is at 51.701 there.",
     )
   })
 }
 
 test "a main that a deep manhole would be sunk onto is refused" with scenarios {
-  input = limits + """
+  input = limits_150 + """
     manhole A ground 52.4
     manhole B ground 52
     manhole C ground 51.5
@@ -315,7 +329,7 @@ test "a main that a deep manhole would be sunk onto is refused" with scenarios {
 }
 
 test "a crossing may be exactly its clearance from a shaft" with scenarios {
-  input = street + """
+  input = one_pipe(:street) + """
     crossing Duct at 1 top 51.4 size 200
     crossing Water at 58.7 top 48.9 size 300 width 400 clearance 0.5
     shaft 1200
@@ -338,15 +352,15 @@ test "a crossing may be exactly its clearance from a shaft" with scenarios {
     Water at 58.700, top 48.900: the sewer passes over it, 1.141 clear (needs 0.500).
 
     """
+  check_report(input, stdout, exit_code: 0)
   with_tool(() => {
-    expect run_command("-", input: input) == CommandResult { exit_code: 0, stdout }
     expect run_command("- --svg -", input: input)
       == run_command("- --svg -", input: input.trim_suffix("shaft 1200"))
   })
 }
 
 test "a crossing that's any nearer to a shaft is refused, even if confirmed" with scenarios {
-  input = street + """
+  input = one_pipe(:street) + """
     crossing Water at 58.7 top 48.9 size 300 width 400 clearance 0.5 confirmed
     shaft 1201
     """
@@ -356,7 +370,7 @@ test "a crossing that's any nearer to a shaft is refused, even if confirmed" wit
 }
 
 test "the sewer is laid low enough for a cellar" with scenarios {
-  input = street + """
+  input = one_pipe(:street) + """
       drain Shop at 45.55 invert 50.6 size 100
       drain Cellar at 20 invert 49.6 size 100 length 12.5 slope 1:60
     """
@@ -378,13 +392,11 @@ test "the sewer is laid low enough for a cellar" with scenarios {
     Drain from Shop at 45.550: it arrives at 50.600, 1.464 above the sewer's crown.
 
     """
-  with_tool(() => {
-    expect run_command("-", input: input) == CommandResult { exit_code: 0, stdout }
-  })
+  check_report(input, stdout, exit_code: 0)
 }
 
 test "drains can go into manholes, and touch a shaft or a clearance" with scenarios {
-  input = limits + """
+  input = limits_150 + """
     size 225 flattest 1:180 steepest 1:20 wall 15
     step 0.02
     match crowns
@@ -435,25 +447,23 @@ test "drains can go into manholes, and touch a shaft or a clearance" with scenar
     Drain from Farm into C: it arrives at 50.700, 0.020 above the outlet.
 
     """
-  with_tool(() => {
-    expect run_command("-", input: input) == CommandResult { exit_code: 0, stdout }
-  })
+  check_report(input, stdout, exit_code: 0)
 }
 
 test "a drain that's too deep, in a shaft or too near a crossing is refused" with scenarios {
   with_tool(() => {
     check_refused(
-      street + "drain Cellar at 20 invert 2.4 size 100",
+      one_pipe(:street) + "drain Cellar at 20 invert 2.4 size 100",
       "line 7: 'Cellar' arrives more than 10.000 below the ground, which is at 51.800 there. "
         + "'invert' is a level and not a depth. If it's right, add 'confirmed'\n",
     )
     check_refused(
-      street + "drain Shop at 59.351 invert 50.6 size 100\nshaft 1200",
+      one_pipe(:street) + "drain Shop at 59.351 invert 50.6 size 100\nshaft 1200",
       "line 7: 'Shop' reaches into or past 'Works'. Move it along the pipe, or join it to a "
         + "manhole with 'into' in place of 'at'\n",
     )
     check_refused(
-      street
+      one_pipe(:street)
         + "drain Lodge at 19.55 invert 50.8 size 101 confirmed\n"
         + "crossing Gas at 20 top 50.9 size 200",
       "line 7: 'Lodge' is too near 'Gas': their edges have to be 0.300 apart, on plan\n",
@@ -462,7 +472,7 @@ test "a drain that's too deep, in a shaft or too near a crossing is refused" wit
 }
 
 test "a second drain with the same name is refused" with scenarios {
-  input = street + """
+  input = one_pipe(:street) + """
       drain Lodge at 20 invert 50.8 size 100
     drain Lodge into A invert 50.9 size 100
     """
@@ -470,10 +480,7 @@ test "a second drain with the same name is refused" with scenarios {
 }
 
 test "a line that's too low even with no drains is said to be" with scenarios {
-  input = limits + """
-    manhole A ground 52
-    plant Works ground 51.4 invert 49.8
-    pipe A Works length 60 size 150
+  input = one_pipe(:street, "ground 51.4 invert 49.8") + """
       crossing Gas at 30 top 50.5 size 180
       drain Cellar at 10 invert 50.3 size 100
     """
@@ -499,13 +506,11 @@ test "a line that's too low even with no drains is said to be" with scenarios {
     Drain from Cellar at 10.000: it arrives at 50.300, 0.091 above the sewer's crown.
 
     """
-  with_tool(() => {
-    expect run_command("-", input: input) == CommandResult { exit_code: 1, stdout }
-  })
+  check_report(input, stdout, exit_code: 1)
 }
 
 test "a drain is named as the cause, and each one to pump is listed" with scenarios {
-  input = limits + """
+  input = limits_150 + """
     step 0.02
     manhole A ground 52.4
     manhole B ground 52
@@ -542,16 +547,11 @@ test "a drain is named as the cause, and each one to pump is listed" with scenar
     Drain from Cellar at 50.000: it arrives at 49.749, 0.339 above the sewer's crown.
 
     """
-  with_tool(() => {
-    expect run_command("-", input: input) == CommandResult { exit_code: 1, stdout }
-  })
+  check_report(input, stdout, exit_code: 1)
 }
 
 test "a drain that forces the line under a main has to be pumped" with scenarios {
-  input = limits + """
-    manhole A ground 52
-    plant Works ground 51.4 invert 49
-    pipe A Works length 60 size 150
+  input = one_pipe(:street, "ground 51.4 invert 49") + """
       drain Cellar at 55 invert 49.75 size 100
       crossing Gas at 30 top 49.7 size 200
       drain Lodge at 5 invert 50.45 size 100
@@ -579,13 +579,11 @@ test "a drain that forces the line under a main has to be pumped" with scenarios
     Drain from Cellar at 55.000: it arrives at 49.750, 0.811 above the sewer's crown.
 
     """
-  with_tool(() => {
-    expect run_command("-", input: input) == CommandResult { exit_code: 1, stdout }
-  })
+  check_report(input, stdout, exit_code: 1)
 }
 
 test "a small drop at a junction is taken up" with scenarios {
-  input = limits + """
+  input = limits_150 + """
     backdrop 0.6
     manhole A ground 52.4
     manhole B ground 52
@@ -621,13 +619,11 @@ test "a small drop at a junction is taken up" with scenarios {
     C to B        150  30.000  0.300  1:100.0           1.610
 
     """
-  with_tool(() => {
-    expect run_command("-", input: input) == CommandResult { exit_code: 0, stdout }
-  })
+  check_report(input, stdout, exit_code: 0)
 }
 
 test "each pipe is judged by itself, and a drop of exactly the backdrop stays" with scenarios {
-  input = limits + """
+  input = limits_150 + """
     step 0.02
     backdrop 0.6
     manhole A ground 52.6
@@ -675,13 +671,11 @@ test "each pipe is judged by itself, and a drop of exactly the backdrop stays" w
     D to B        150  20.000  0.200  1:100.0           1.940
 
     """
-  with_tool(() => {
-    expect run_command("-", input: input) == CommandResult { exit_code: 0, stdout }
-  })
+  check_report(input, stdout, exit_code: 0)
 }
 
 test "each pipe keeps the drop that its own crown needs" with scenarios {
-  input = limits + """
+  input = limits_150 + """
     size 225 flattest 1:180 steepest 1:20 wall 15
     step 0.02
     match crowns
@@ -723,13 +717,11 @@ test "each pipe keeps the drop that its own crown needs" with scenarios {
     C to B        225  36.000  0.515  1:69.9           1.655
 
     """
-  with_tool(() => {
-    expect run_command("-", input: input) == CommandResult { exit_code: 0, stdout }
-  })
+  check_report(input, stdout, exit_code: 0)
 }
 
 test "a pipe may be lowered to its steepest slope, and no further" with scenarios {
-  input = limits + """
+  input = limits_150 + """
     backdrop 0.6
     manhole A ground 53.7
     manhole B ground 52
@@ -768,13 +760,11 @@ test "a pipe may be lowered to its steepest slope, and no further" with scenario
     C to B        150  15.000  0.701  1:21.4           1.360
 
     """
-  with_tool(() => {
-    expect run_command("-", input: input) == CommandResult { exit_code: 0, stdout }
-  })
+  check_report(input, stdout, exit_code: 0)
 }
 
 test "the gaps in the notes are those of the lowered pipes" with scenarios {
-  input = limits + """
+  input = limits_150 + """
     step 0.02
     backdrop 0.6
     manhole A ground 52.8
@@ -815,13 +805,11 @@ test "the gaps in the notes are those of the lowered pipes" with scenarios {
     Drain from Lodge into C: it arrives at 50.100, 0.162 above the outlet.
 
     """
-  with_tool(() => {
-    expect run_command("-", input: input) == CommandResult { exit_code: 0, stdout }
-  })
+  check_report(input, stdout, exit_code: 0)
 }
 
 test "a line that's too low has its drops taken up, and the same reasons" with scenarios {
-  input = limits + """
+  input = limits_150 + """
     step 0.02
     backdrop 0.6
     manhole A ground 52.4
@@ -858,16 +846,11 @@ test "a line that's too low has its drops taken up, and the same reasons" with s
     Drain from Cellar at 50.000: it arrives at 50.300, 0.000 above the sewer's crown.
 
     """
-  with_tool(() => {
-    expect run_command("-", input: input) == CommandResult { exit_code: 1, stdout }
-  })
+  check_report(input, stdout, exit_code: 1)
 }
 
 test "a pipe that a backdrop would bring too near a crossing is left as it was" with scenarios {
-  input = """
-    cover 1.2
-    clearance 0.3
-    size 150 flattest 1:100 steepest 1:15 wall 10
+  input = limits_150 + """
     backdrop 0.6
     manhole A ground 52.4
     manhole B ground 52
@@ -906,13 +889,11 @@ test "a pipe that a backdrop would bring too near a crossing is left as it was" 
     C to B        150  30.000  0.300  1:100.0           1.610
 
     """
-  with_tool(() => {
-    expect run_command("-", input: input) == CommandResult { exit_code: 0, stdout }
-  })
+  check_report(input, stdout, exit_code: 0)
 }
 
 test "a second backdrop is refused" with scenarios {
-  input = "backdrop 0.6\n{street}backdrop 0.5"
+  input = "backdrop 0.6\n{one_pipe(:street)}backdrop 0.5"
   with_tool(() => check_refused(input, "line 8: 'backdrop' is given twice\n"))
 }
 
@@ -926,24 +907,14 @@ test "a backdrop changes no verdict, reason or exit code" (seed: u64) with scena
   })
 }
 
-// Five lines, which lack the plant.
-const lane = """
-  cover 1
-  clearance 0.3
-  size 200 flattest 1:200 steepest 1:10
-  manhole A ground 50
-  pipe A W length 60 size 200
-
-  """
-
 test "a depth that's typed as the plant's invert is refused" with scenarios {
   message = "line 6: 'W' has its invert more than 10.000 below the ground, which is at 51.500 "
     + "there. 'invert' is a level and not a depth. If it's right, add 'confirmed'\n"
-  with_tool(() => check_refused(lane + "plant W ground 51.5 invert 2.5", message))
+  with_tool(() => check_refused(with_plant_last(:lane, "ground 51.5 invert 2.5"), message))
 }
 
 test "a crossing's size or width that's typed in meters is refused" with scenarios {
-  start = "{lane}plant W ground 50 invert 47\ncrossing"
+  start = with_plant_last(:lane, "ground 50 invert 47") + "\ncrossing"
   advice = "is in millimeters and not meters. If it's right, add 'confirmed'\n"
   with_tool(() => {
     check_refused(
@@ -958,15 +929,7 @@ test "a crossing's size or width that's typed in meters is refused" with scenari
 }
 
 test "an inlet may be exactly 10 m down, and a crossing exactly 10 mm" with scenarios {
-  input = """
-    cover 1
-    clearance 0.3
-    size 200 flattest 1:200 steepest 1:10
-    manhole A ground 50
-    plant W ground 50 invert 40
-    pipe A W length 60 size 200
-      crossing Fiber at 30 top 48.9 size 10
-    """
+  input = one_pipe(:lane, "ground 50 invert 40") + "  crossing Fiber at 30 top 48.9 size 10"
   stdout = """
     Sewer to W
 
@@ -996,15 +959,8 @@ test "an inlet may be exactly 10 m down, and a crossing exactly 10 mm" with scen
 }
 
 test "a deeper inlet and a smaller crossing may be confirmed" with scenarios {
-  input = """
-    cover 1
-    clearance 0.3
-    size 200 flattest 1:200 steepest 1:10
-    manhole A ground 50
-    plant W ground 50 invert 39.999 confirmed
-    pipe A W length 60 size 200
-      crossing Wire at 30 top 49.5 size 9 confirmed
-    """
+  input = one_pipe(:lane, "ground 50 invert 39.999 confirmed")
+    + "  crossing Wire at 30 top 49.5 size 9 confirmed"
   stdout = """
     Sewer to W
 
@@ -1022,16 +978,11 @@ test "a deeper inlet and a smaller crossing may be confirmed" with scenarios {
     Wire at 30.000, top 49.500: the sewer passes under it, 0.640 clear (needs 0.300).
 
     """
-  with_tool(() => {
-    expect run_command("-", input: input) == CommandResult { exit_code: 0, stdout }
-  })
+  check_report(input, stdout, exit_code: 0)
 }
 
 test "when two crossings squeeze a pipe, the reasons say which one to move" with scenarios {
-  input = """
-    cover 1
-    clearance 0.3
-    size 200 flattest 1:200 steepest 1:10
+  input = limits_200 + """
     manhole A ground 50.5
     manhole B ground 50
     manhole C ground 50
@@ -1068,7 +1019,5 @@ test "when two crossings squeeze a pipe, the reasons say which one to move" with
     Gas at 80.000, top 48.400: the sewer passes under it, 0.300 clear (needs 0.300).
 
     """
-  with_tool(() => {
-    expect run_command("-", input: input) == CommandResult { exit_code: 1, stdout }
-  })
+  check_report(input, stdout, exit_code: 1)
 }
