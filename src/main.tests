@@ -1,64 +1,9 @@
-// These tests run the real main on a simulated machine.
+// Where the command reads from, and its exit codes. The files in command/ each try one kind of
+// rule.
 import server/scenarios { CommandResult, run_command }
 import ./sites { Site, random_site }
-
-// Each of these is three lines, and is named for its one size of pipe.
-const limits_150 = "cover 1.2\nclearance 0.3\nsize 150 flattest 1:100 steepest 1:15 wall 10\n"
-const limits_200 = "cover 1\nclearance 0.3\nsize 200 flattest 1:200 steepest 1:10\n"
-
-const no_clearance = "cover 1\nsize 200 flattest 1:100 steepest 1:20\n"
-
-// Sewers of one pipe, from manhole A to the plant. `ground` is A's, and `levels` are the plant's.
-table Sewer | limits: Str  | ground: Int | plant: Str | levels: Str               | length: Int | bore: Int {
-  yard      | no_clearance | 10          | "Works"    | "ground 10 invert 7.5"    | 50          | 200
-  street    | limits_150   | 52          | "Works"    | "ground 51.4 invert 48.5" | 60          | 150
-  lane      | limits_200   | 50          | "W"        | "ground 50 invert 48"     | 60          | 200
-}
-
-// The sewer's limits and three more lines, so a line that's added to a street or a lane is line 7.
-fn one_pipe(sewer: Sewer, plant_levels: Str? = none) -> Text {
-  (manhole, plant, pipe) = lines_of(sewer, plant_levels else sewer.levels)
-  "{sewer.limits}{manhole}\n{plant}\n{pipe}\n"
-}
-
-// The same, but it ends with the plant, and no line break.
-fn with_plant_last(sewer: Sewer, plant_levels: Str) -> Text {
-  (manhole, plant, pipe) = lines_of(sewer, plant_levels)
-  "{sewer.limits}{manhole}\n{pipe}\n{plant}"
-}
-
-fn lines_of(sewer: Sewer, plant_levels: Str) -> (Text, Text, Text) {
-  (
-    "manhole A ground {sewer.ground}",
-    "plant {sewer.plant} {plant_levels}",
-    "pipe A {sewer.plant} length {sewer.length} size {sewer.bore}",
-  )
-}
-
-// The machine starts with these two surveys, in files of the same names.
-const good = one_pipe(:yard)
-const low = good + "crossing Gas at 20 top 8.3 size 200 clearance 0.3\n"
-
-const not_svg = "long-section: the sheet would overwrite a file that isn't SVG\n"
-
-fn with_tool(scene: fn()) {
-  scenarios.run(main, autostart: false, files: [("good", good), ("low", low)], scene)
-}
-
-// Pipes a survey in, and expects just this report.
-fn check_report(input: Str, stdout: Str, exit_code: u8) {
-  with_tool(() => {
-    expect run_command("-", input: input) == CommandResult { exit_code, stdout }
-  })
-}
-
-// Expects a message that begins with `opening`, and no report or sheet. It goes inside `with_tool`.
-fn check_refused(input: Str, opening: Str) {
-  refusal = run_command("- --svg out.svg", input: input)
-  expect refusal.exit_code == 2 and refusal.stdout == ""
-  expect refusal.stderr.starts_with("long-section: {opening}")
-  expect scenarios.read_file("out.svg") is none
-}
+import ./command/surveys { limits_150, limits_200, one_pipe, with_plant_last }
+import ./command/tool { check_refused, check_report, good, with_tool }
 
 test "a line that's too low gets its whole report, and exit code 1" with scenarios {
   stdout = """
@@ -106,132 +51,6 @@ test "input that can't be used exits with 2" with scenarios {
     expect run_command("binary")
       == CommandResult { exit_code: 2, stderr: "long-section: the survey isn't UTF-8 text\n" }
     expect run_command("").exit_code == 2
-  })
-}
-
-test "the sheet is saved or printed, even if the line is too low" with scenarios {
-  with_tool(() => {
-    expect run_command("low --svg out.svg") == run_command("low")
-    saved = scenarios.read_file("out.svg") else panic("the sheet wasn't saved")
-    expect saved.starts_with("<svg") and saved.contains("Forced down by Gas")
-    expect run_command("low --svg -") == CommandResult { exit_code: 1, stdout: saved }
-  })
-}
-
-test "the sheet never replaces the survey" with scenarios {
-  with_tool(() => {
-    expect run_command("good --svg ./good") == CommandResult { exit_code: 2, stderr: not_svg }
-    expect scenarios.read_file("good") == good
-  })
-}
-
-test "the sheet doesn't replace a survey that came through standard input" with scenarios {
-  with_tool(() => {
-    expect run_command("- --svg good", input: good).exit_code == 2
-    expect scenarios.read_file("good") == good
-  })
-}
-
-test "the sheet doesn't replace a LandXML export" with scenarios {
-  export = """
-    <?xml version="1.0" encoding="UTF-8"?>
-    <LandXML version="1.2">
-      <Project name="Mill Lane"><svg/></Project>
-    </LandXML>
-
-    """
-  with_tool(() => {
-    scenarios.write_file("site.xml", export)
-    expect run_command("- --svg site.xml", input: good)
-      == CommandResult { exit_code: 2, stderr: not_svg }
-    expect scenarios.read_file("site.xml") == export
-  })
-}
-
-// The survey may have been put together from several files, or changed on its way in.
-test "no part of a survey is saved over, however the survey is given" (seed: u64) with scenarios {
-  whole = random_site(seed, :tiny).text()
-  lines = whole.lines().filter(line => not line.is_blank())
-  part = lines[Int(seed % u64(lines.size))..].join("\n")
-  with_tool(() => {
-    for kept in [whole, part, "# Notes\n{whole}"] {
-      scenarios.write_file("kept", kept)
-      for source in ["kept", "good", "-"] {
-        expect run_command("{source} --svg kept", input: whole).exit_code == 2
-        expect scenarios.read_file("kept") == kept
-      }
-    }
-  })
-}
-
-test "the sheet replaces an earlier one, an edited one or an empty file" with scenarios {
-  with_tool(() => {
-    earlier = run_command("low --svg -").stdout
-    for had in [earlier, "\u{feff}\n<?xml version='1.0'?>\n{earlier}", ""] {
-      scenarios.write_file("out.svg", had)
-      expect run_command("good --svg out.svg").exit_code == 0
-      expect scenarios.read_file("out.svg") == run_command("good --svg -").stdout
-    }
-  })
-}
-
-// Saves the sheet over a file that holds `had`, and returns whether it was replaced.
-fn is_saved_over(had: Str) -> Bool {
-  scenarios.write_file("out.svg", had)
-  outcome = run_command("good --svg out.svg")
-  if scenarios.read_file("out.svg") == had {
-    expect outcome == CommandResult { exit_code: 2, stderr: not_svg }
-    return false
-  }
-
-  expect outcome.exit_code == 0
-  true
-}
-
-test "whatever comes first in a file, it's replaced just if it begins as SVG" with scenarios {
-  (mark, space) = (each("", "\u{feff}"), each("", " \t\r\n"))
-  declarations = ["", `<?xml version="1.0" encoding="UTF-8"?>`, "<?xml\nversion='1.1' ?>"]
-  others = [
-    "<LandXML>",
-    "<html>",
-    "<SVG>",
-    "<sv",
-    "< svg>",
-    "svg",
-    "<!-- Drawn by hand -->",
-    "<!DOCTYPE svg>",
-    "<?xml-stylesheet href='a.css'?>",
-    "<?xml version='1.0'>",
-    "<?xml ",
-    "<?xml version='1.0'><LandXML><?page?>",
-    "<?xml version='1.0'?><?xml version='1.0'?>",
-  ]
-  with_tool(() => {
-    for declaration in declarations {
-      opening = "{mark}{space}{declaration}{space}"
-      expect is_saved_over(opening) == declaration.is_empty()
-      expect is_saved_over("{opening}<svg width='10' height='10'></svg>\n")
-      for other in others { expect not is_saved_over("{opening}{other}<svg/>") }
-    }
-  })
-}
-
-// As with `export | tee kept | long-section - --svg kept`.
-test "a file that's written while the survey is being read isn't replaced" with scenarios {
-  with_tool(() => {
-    command = scenarios.start_command("- --svg kept")
-    expect command.wait_for_exit(1s) is none
-    scenarios.write_file("kept", good)
-    command.type_text(good)
-    command.close_input()
-    expect command.wait_for_exit(1s) == 2 and command.stderr() == not_svg
-    expect scenarios.read_file("kept") == good
-  })
-}
-
-test "a sheet that can't be saved exits with 3" with scenarios {
-  with_tool(() => {
-    expect run_command("good --svg nowhere/out.svg").exit_code == 3
   })
 }
 
