@@ -91,3 +91,14 @@ test "a drain that ties is named only if it's further downstream than the rest" 
   ditch = GroundPoint { at: 30_000, level: 8900 }
   expect cause_in([Pipe { ..pipe, surveyed: [ditch] }]).constraint == :cover(ditch)
 }
+
+test "at the same place, the cover is named before a crossing, and a crossing before a drain" {
+  gas = main_at(20_100, 8500)  // Its upstream edge is at 20 m.
+  (ditch, cellar) = (GroundPoint { at: 20_000, level: 9000 }, drain_at(20_000, 8000))
+  pipe = Pipe { ..pipe_crossing([gas]), surveyed: [ditch], drains: [cellar] }
+  expect cause_in([pipe]).constraint == :cover(ditch)
+  expect cause_in([Pipe { ..pipe, surveyed: [] }]).constraint == :crossing(gas)
+
+  alone = cause_in([Pipe { ..level, drains: [cellar] }])
+  expect alone.constraint == :drain(cellar) and alone.levels == cause_in([pipe]).levels
+}

@@ -240,6 +240,36 @@ test "any other mistake is reported before an unlikely size or inlet" {
   expect mistake_in(slip + other) == mistake_in(sound + other)
 }
 
+// Mistakes in the order that they're reported.
+table Ranked | text: Str                             | message: Str {
+  unsplit    | `title "Mill`                         | "a quote isn't closed"
+  setting    | "step 0 mm"                           | "'mm' doesn't belong"
+  pipework   | "crossing Near at 0.1 top 9 size 100" | "'Near' is too near"
+  top        | "crossing High at 5 top 90 size 100"  | "'High' is above"
+  drain      | "drain Far at 70 invert 90 size 100"  | "'Far' reaches into or past"
+  dead_end   | "manhole C ground 10"                 | "no pipe leaves 'C'"
+  inlet      | "plant Works ground 9 invert 70"      | "'Works' has its invert above"
+  size       | "crossing Thin at 9 top 9 size 1"     | "'Thin' has a size of only"
+}
+
+test "of two mistakes, the same one is reported whichever is written first" {
+  plant = "plant Works ground 9 invert 7"
+  for rank, first in Ranked.all {
+    for second in Ranked.all[rank + 1..] {
+      for both in ["{first.text}\n{second.text}", "{second.text}\n{first.text}"] {
+        start = if both.contains("plant") { base.replace(plant, "") } else { base }
+        expect mistake_in("{start}clearance 0.3\n{last_pipe}\n{both}").contains(first.message)
+      }
+    }
+  }
+}
+
+test "of two drains with different mistakes, the one that's written first is reported" {
+  (high, far) = ("drain High at 5 invert 90 size 100", "drain Far at 70 invert 9 size 100")
+  expect mistake_in("{base}{high}\n{far}\n{last_pipe}").starts_with("line 7: 'High' arrives above")
+  expect mistake_in("{base}{far}\n{high}\n{last_pipe}").starts_with("line 7: 'Far' reaches into")
+}
+
 test "a crossing is refused just if it's within its clearance of a shaft" (seed: u64) {
   site = random_site(seed, each(Kind.tiny, :full_size))
   (link, other) = pick_crossing(site, seed) else return

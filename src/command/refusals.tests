@@ -1,6 +1,6 @@
 // Surveys that are refused, each beside the nearest that's accepted.
 import server/scenarios { CommandResult, run_command }
-import ./surveys { limits_150, one_pipe, with_plant_last }
+import ./surveys { limits_150, limits_200, one_pipe, with_plant_last }
 import ./tool { check_refused, check_report, with_tool }
 
 test "a depth that's typed as a level is refused, with no report or sheet" with scenarios {
@@ -243,4 +243,39 @@ test "a second drain with the same name is refused" with scenarios {
 test "a second backdrop is refused" with scenarios {
   input = "backdrop 0.6\n{one_pipe(:street)}backdrop 0.5"
   with_tool(() => check_refused(input, "line 8: 'backdrop' is given twice\n"))
+}
+
+test "an unlikely top is reported before an unlikely arrival, inlet or size" with scenarios {
+  input = one_pipe(:lane, "ground 50 invert 2.5") + """
+      drain Cellar at 10 invert 1.8 size 100
+      crossing Main at 20 top 48.9 size 1
+      crossing Gas at 40 top 1.2 size 200
+
+    """
+  with_tool(() => check_refused(input, "line 9: 'Gas' is more than 10.000 below the ground"))
+}
+
+test "a loop is reported before an unlikely inlet" with scenarios {
+  input = limits_200 + """
+    manhole A ground 50
+    manhole B ground 50
+    manhole C ground 50
+    plant W ground 50 invert 2.5
+    pipe A W length 60 size 200
+    pipe B C length 30 size 200
+    pipe C B length 30 size 200
+
+    """
+  with_tool(() => check_refused(input, "the pipes from 'B' run in a loop"))
+}
+
+test "an unlikely inlet is reported before a size that's written above it" with scenarios {
+  input = limits_200 + """
+    manhole A ground 50
+    pipe A Works length 60 size 200
+      crossing Main at 20 top 48.9 size 1
+    plant Works ground 50 invert 50.001
+
+    """
+  with_tool(() => check_refused(input, "line 7: 'Works' has its invert above the ground"))
 }
