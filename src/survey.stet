@@ -1,9 +1,10 @@
 // Reads the engineer's survey file into a network. README.md describes the format.
 import graph
 import ./network { Crossing, Drain, GroundPoint, Manhole, Network, Pipe, PipeSize }
-import ./siting { Doubt, max_depth }
+import ./siting
 import ./statements { Mistake, Statement }
 import ./units { Distance, Length, Level, meters }
+import ./doubts
 
 data Plant { name: Text, invert: Level }
 
@@ -114,7 +115,7 @@ fn Survey.add_plant(edit self, edit statement: Statement) {
   set_once(edit @plant, Plant { name, invert }, statement)
   if statement.has_flag("confirmed") { return }
 
-  doubt = siting.doubt_about_inlet(@manholes[name], invert) else return
+  doubt = doubts.doubt_about_inlet(@manholes[name], invert) else return
   @slips.push(statement.mistake("'{name}' has its invert {explain(doubt, "invert")}"))
 }
 
@@ -222,15 +223,15 @@ fn Survey.check_size(edit self, statement: Statement, name: Str, key: Str, size:
 
 fn Survey.check_tops(self) {
   for Unconfirmed { line, pipe, crossing } in @unconfirmed {
-    doubt = siting.doubt_about_top(@pipes[pipe], crossing) else continue
+    doubt = doubts.doubt_about_top(@pipes[pipe], crossing) else continue
     fail Mistake { line, message: "'{crossing.name}' is {explain(doubt, "top")}" }
   }
 }
 
 // `key` is the one whose level is in doubt.
-fn explain(doubt: Doubt, key: Str) -> Text {
+fn explain(doubt: doubts.Doubt, key: Str) -> Text {
   (side, ground) = match doubt {
-    :too_deep(level) => ("more than {meters(max_depth)} below", level)
+    :too_deep(level) => ("more than {meters(doubts.max_depth)} below", level)
     :overhead(level) => ("above", level)
   }
 
@@ -311,7 +312,7 @@ fn check_on_plan(pipe: Pipe, drain: Drain) {
 }
 
 fn check_arrival(pipe: Pipe, drain: Drain) {
-  doubt = siting.doubt_about_arrival(pipe, drain) else return
+  doubt = doubts.doubt_about_arrival(pipe, drain) else return
   fail Mistake { line: drain.line, message: "'{drain.name}' arrives {explain(doubt, "invert")}" }
 }
 
