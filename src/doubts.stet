@@ -1,16 +1,25 @@
 // Which figures look like slips, such as a depth typed for a level, and so have to be confirmed.
-import ./network
-import ./units
+import ./network { Crossing, Drain, GroundPoint, Manhole, Pipe }
+import ./units { Length, Level }
 
+// A level that's any further below the ground was probably meant as a depth.
 pub const max_depth = 10_000
+
+// A crossing that's any smaller was probably measured in meters.
+const min_crossing_size = 10
 
 // The levels that something takes up, at a distance along a pipe.
 data Extent { at: Int, bottom: Int, top: Int }
 
-// Why a level is probably a slip. The ground there is rounded away from it.
-pub type Doubt = too_deep(ground: Int) | overhead(ground: Int)
+// Why a figure is probably a slip. The ground is rounded away from the level that's in doubt.
+pub type Doubt = too_deep(ground: Int) | overhead(ground: Int) | too_small(size: Length)
 
-pub fn doubt_about_top(pipe: network.Pipe, crossing: network.Crossing) -> Doubt? {
+// Takes a crossing's height or width.
+pub fn doubt_about_size(size: Length) -> Doubt? {
+  if size < min_crossing_size { :too_small(size) } else { none }
+}
+
+pub fn doubt_about_top(pipe: Pipe, crossing: Crossing) -> Doubt? {
   require crossing.at() < pipe.length
   claim is_rightly_judged(
     pipe,
@@ -21,7 +30,7 @@ pub fn doubt_about_top(pipe: network.Pipe, crossing: network.Crossing) -> Doubt?
   doubt_about(pipe, Extent { at: crossing.at(), bottom: crossing.bottom(), top: crossing.top })
 }
 
-pub fn doubt_about_arrival(pipe: network.Pipe, drain: network.Drain) -> Doubt? {
+pub fn doubt_about_arrival(pipe: Pipe, drain: Drain) -> Doubt? {
   require drain.distance() < pipe.length
   claim is_rightly_judged(
     pipe,
@@ -32,7 +41,7 @@ pub fn doubt_about_arrival(pipe: network.Pipe, drain: network.Drain) -> Doubt? {
   doubt_about(pipe, Extent { at: drain.distance(), bottom: drain.arrival, top: drain.arrival })
 }
 
-pub fn doubt_about_inlet(plant: network.Manhole, invert: units.Level) -> Doubt? {
+pub fn doubt_about_inlet(plant: Manhole, invert: Level) -> Doubt? {
   claim (result is none) == (plant.ground - 10_000 <= invert <= plant.ground)
 
   if invert + max_depth < plant.ground { return :too_deep(plant.ground) }
@@ -41,29 +50,28 @@ pub fn doubt_about_inlet(plant: network.Manhole, invert: units.Level) -> Doubt? 
 }
 
 // Whether there's a doubt exactly when the extent isn't near the ground that's over it.
-spec fn is_rightly_judged(pipe: network.Pipe, extent: Extent, doubt: Doubt?) -> Bool {
-  points = [network.GroundPoint { at: 0, level: pipe.from.ground }]
+spec fn is_rightly_judged(pipe: Pipe, extent: Extent, doubt: Doubt?) -> Bool {
+  points = [GroundPoint { at: 0, level: pipe.from.ground }]
     + pipe.surveyed
-    + [network.GroundPoint { at: pipe.length, level: pipe.to.ground }]
+    + [GroundPoint { at: pipe.length, level: pipe.to.ground }]
   any after in 1..points.size {
     points[after - 1].at <= extent.at < points[after].at
       and (doubt is none) == is_near_ground(extent, points[after - 1], points[after])
   }
 }
 
-fn doubt_about(pipe: network.Pipe, extent: Extent) -> Doubt? {
+fn doubt_about(pipe: Pipe, extent: Extent) -> Doubt? {
   require 0 <= extent.at < pipe.length
   claim is_rightly_judged(pipe, extent, result)
 
   at = extent.at
   position = pipe.surveyed.partition_point(point => point.at <= at)
-  near = pipe.surveyed.get(position - 1) else network.GroundPoint { at: 0, level: pipe.from.ground }
-  far = pipe.surveyed.get(position)
-    else network.GroundPoint { at: pipe.length, level: pipe.to.ground }
+  near = pipe.surveyed.get(position - 1) else GroundPoint { at: 0, level: pipe.from.ground }
+  far = pipe.surveyed.get(position) else GroundPoint { at: pipe.length, level: pipe.to.ground }
   doubt_between(extent, near, far)
 }
 
-fn doubt_between(extent: Extent, near: network.GroundPoint, far: network.GroundPoint) -> Doubt? {
+fn doubt_between(extent: Extent, near: GroundPoint, far: GroundPoint) -> Doubt? {
   require near.at <= extent.at < far.at
 
   // Levels are whole millimeters, so rounding the ground changes no answer.
@@ -79,7 +87,7 @@ fn doubt_between(extent: Extent, near: network.GroundPoint, far: network.GroundP
 
 // Whether ground that's straight from a to b is neither below an extent's bottom, nor more than
 // 10 m above its top. All three are multiplied by the points' spacing.
-spec fn is_near_ground(extent: Extent, a: network.GroundPoint, b: network.GroundPoint) -> Bool {
+spec fn is_near_ground(extent: Extent, a: GroundPoint, b: GroundPoint) -> Bool {
   ground = a.level * (b.at - extent.at) + b.level * (extent.at - a.at)
   spacing = b.at - a.at
   extent.bottom * spacing <= ground <= (extent.top + 10_000) * spacing

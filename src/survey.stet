@@ -1,18 +1,22 @@
 // Reads the engineer's survey file into a network. README.md describes the format.
 import graph
+import ./doubts { Doubt, doubt_about_arrival, doubt_about_inlet, doubt_about_size, doubt_about_top }
 import ./network { Crossing, Drain, GroundPoint, Manhole, Network, Pipe, PipeSize }
+import ./refusals { Figure }
 import ./siting
 import ./statements { Mistake, Statement }
 import ./units { Distance, Length, Level, meters }
-import ./doubts
 
-data Plant { name: Text, invert: Level }
+// The line that gave a plant, a crossing or a drain.
+data Source { line: Int, name: Text, is_confirmed: Bool }
 
-// A crossing whose top has to be checked, once all of its pipe's ground has been read.
-data Unconfirmed { line: Int, pipe: Size, crossing: Crossing }
+data WrittenPlant { source: Source, manhole: Manhole, invert: Level }
 
-// A drain that's waiting for all the pipes to be read. It joins the one that leaves `manhole`.
-data PendingDrain { drain: Drain, manhole: Text, is_confirmed: Bool }
+// `pipe` is the position of its pipe, and `width` hasn't been rounded as the crossing's edges have.
+data WrittenCrossing { source: Source, pipe: Size, crossing: Crossing, width: Length }
+
+// It's to join the pipe that leaves `manhole`, which may be written below it.
+data WrittenDrain { source: Source, manhole: Text, drain: Drain }
 
 // What has been read so far.
 type Survey {
@@ -23,15 +27,14 @@ type Survey {
   backdrop: Distance? = none,
   shaft: Distance? = none,
   matches_crowns: Bool? = none,
-  plant: Plant? = none,
+  plant: WrittenPlant? = none,
   sizes: Map<Int, PipeSize> = Map(),     // by bore
   manholes: Map<Text, Manhole> = Map(),  // with the plant
   pipes: List<Pipe> = [],
   outlets: Map<Text, Size> = Map(),  // the pipe that leaves each manhole
-  unconfirmed: List<Unconfirmed> = [],
-  drains: List<PendingDrain> = [],
+  crossings: List<WrittenCrossing> = [],
+  drains: List<WrittenDrain> = [],
   drain_names: Set<Text> = Set(),
-  slips: List<Mistake> = [],  // unlikely figures, which are reported if nothing else is wrong
 }
 
 pub fn parse(text: Str) -> Network {
@@ -49,9 +52,17 @@ pub fn parse(text: Str) -> Network {
   for statement in pipework { survey.add(statement) }
   survey.check_tops()
   survey.join_drains()
-  joined = survey.network()
-  if survey.slips.first() is some(slip) { fail slip }
+  plant = survey.plant else fail refusals.missing_line("plant")
+  joined = survey.network(plant)
+  refuse_unless_confirmed(plant.source, :inlet, doubt_about_inlet(plant.manhole, plant.invert))
+  survey.check_sizes()
   joined
+}
+
+fn refuse_unless_confirmed(source: Source, figure: Figure, doubt: Doubt?) {
+  if doubt is some(reason) and not source.is_confirmed {
+    fail refusals.unlikely(source.line, source.name, figure, reason)
+  }
 }
 
 fn Survey.add(edit self, take statement: Statement) {
@@ -101,28 +112,29 @@ fn Survey.add_size(edit self, edit statement: Statement) {
   }
 }
 
-// Returns the manhole's name.
-fn Survey.add_manhole(edit self, edit statement: Statement) -> Text {
+fn Survey.add_manhole(edit self, edit statement: Statement) -> Manhole {
   name = statement.next("a name").text()
   if @manholes.has(name) { fail statement.mistake("the name '{name}' is already used") }
-  @manholes[name] = Manhole { name, ground: statement.required("ground").level() }
-  name
+  manhole = Manhole { name, ground: statement.required("ground").level() }
+  @manholes[name] = manhole
+  manhole
 }
 
 fn Survey.add_plant(edit self, edit statement: Statement) {
-  name = @add_manhole(edit statement)
+  manhole = @add_manhole(edit statement)
   invert = statement.required("invert").level()
-  set_once(edit @plant, Plant { name, invert }, statement)
-  if statement.has_flag("confirmed") { return }
+  source = read_source(edit statement, manhole.name)
+  set_once(edit @plant, WrittenPlant { source, manhole, invert }, statement)
+}
 
-  doubt = doubts.doubt_about_inlet(@manholes[name], invert) else return
-  @slips.push(statement.mistake("'{name}' has its invert {explain(doubt, "invert")}"))
+fn read_source(edit statement: Statement, name: Str) -> Source {
+  Source { line: statement.line, name, is_confirmed: statement.has_flag("confirmed") }
 }
 
 fn Survey.add_pipe(edit self, edit statement: Statement) {
   from = @read_manhole(edit statement)
   to = @read_manhole(edit statement)
-  if @plant?.name == from.name { fail statement.mistake("no pipe can leave the plant") }
+  if @plant?.manhole.name == from.name { fail statement.mistake("no pipe can leave the plant") }
   if @outlets.has(from.name) {
     fail statement.mistake("'{from.name}' already has an outlet")
   }
@@ -197,46 +209,25 @@ fn Survey.add_crossing(edit self, edit statement: Statement) {
 
   if siting.crowded_manhole(pipe, crossing) is some(manhole) {
     room = siting.room_at_manhole(pipe, crossing)
-    fail statement.mistake(
-      "'{name}' is too near '{manhole.name}': its edge has to be {meters(crossing.clearance)} from "
-        + "the shaft, and so {meters(room)} from the manhole's center"
-    )
+    fail refusals.crossing_near_shaft(statement.line, crossing, manhole, room)
   }
 
   pipe.crossings.insert(pipe.crossings.partition_point(other => other.at() <= at), crossing)
-  if not statement.has_flag("confirmed") {
-    @unconfirmed.push(Unconfirmed { line: statement.line, pipe: @pipes.size - 1, crossing })
-    @check_size(statement, name, "size", height)
-    @check_size(statement, name, "width", width)
-  }
-}
-
-// A crossing that's any smaller was probably measured in meters.
-const min_crossing_size = 10
-
-fn Survey.check_size(edit self, statement: Statement, name: Str, key: Str, size: Length) {
-  if size >= min_crossing_size { return }
-  message = "'{name}' has a {key} of only {size}. '{key}' is in millimeters and not meters. If "
-    + "it's right, add 'confirmed'"
-  @slips.push(statement.mistake(message))
+  source = read_source(edit statement, name)
+  @crossings.push(WrittenCrossing { source, pipe: @pipes.size - 1, crossing, width })
 }
 
 fn Survey.check_tops(self) {
-  for Unconfirmed { line, pipe, crossing } in @unconfirmed {
-    doubt = doubts.doubt_about_top(@pipes[pipe], crossing) else continue
-    fail Mistake { line, message: "'{crossing.name}' is {explain(doubt, "top")}" }
+  for WrittenCrossing { source, pipe, crossing, .. } in @crossings {
+    refuse_unless_confirmed(source, :top, doubt_about_top(@pipes[pipe], crossing))
   }
 }
 
-// `key` is the one whose level is in doubt.
-fn explain(doubt: doubts.Doubt, key: Str) -> Text {
-  (side, ground) = match doubt {
-    :too_deep(level) => ("more than {meters(doubts.max_depth)} below", level)
-    :overhead(level) => ("above", level)
+fn Survey.check_sizes(self) {
+  for WrittenCrossing { source, crossing, width, .. } in @crossings {
+    refuse_unless_confirmed(source, :height, doubt_about_size(crossing.height))
+    refuse_unless_confirmed(source, :width, doubt_about_size(width))
   }
-
-  "{side} the ground, which is at {meters(ground)} there. '{key}' is a level and not a depth. "
-    + "If it's right, add 'confirmed'"
 }
 
 fn Survey.add_drain(edit self, edit statement: Statement) {
@@ -254,7 +245,7 @@ fn Survey.add_drain(edit self, edit statement: Statement) {
   }
 
   manhole = if into is some(given) {
-    if @plant?.name == given { fail statement.mistake("no drain can go into the plant") }
+    if @plant?.manhole.name == given { fail statement.mistake("no drain can go into the plant") }
     @manhole_called(given, statement)
   } else {
     @pipes.last()?.from else fail statement.mistake("'drain' with 'at' has to follow a pipe")
@@ -263,8 +254,8 @@ fn Survey.add_drain(edit self, edit statement: Statement) {
   arrival = statement.required("invert").level() - read_fall(edit statement)
   bore = statement.required("size").diameter()
   drain = Drain { name, line: statement.line, at, arrival, bore }
-  is_confirmed = statement.has_flag("confirmed")
-  @drains.push(PendingDrain { drain, manhole: manhole.name, is_confirmed })
+  source = read_source(edit statement, name)
+  @drains.push(WrittenDrain { source, manhole: manhole.name, drain })
 }
 
 // How far a drain falls on its way to the sewer, rounded up.
@@ -277,11 +268,11 @@ fn read_fall(edit statement: Statement) -> Int {
 }
 
 fn Survey.join_drains(edit self) {
-  for PendingDrain { drain, manhole, is_confirmed } in @drains {
-    outlet = @outlets.get(manhole) else fail no_outlet(manhole)
+  for WrittenDrain { source, manhole, drain } in @drains {
+    outlet = @outlets.get(manhole) else fail refusals.no_outlet(manhole)
     edit pipe = @pipes[outlet]
     check_on_plan(pipe, drain)
-    if not is_confirmed { check_arrival(pipe, drain) }
+    refuse_unless_confirmed(source, :arrival, doubt_about_arrival(pipe, drain))
     insert_in_order(edit pipe, drain)
   }
 }
@@ -295,46 +286,25 @@ fn insert_in_order(edit pipe: Pipe, drain: Drain) {
 
 fn check_on_plan(pipe: Pipe, drain: Drain) {
   if siting.manhole_reached(pipe, drain) is some(manhole) {
-    fail Mistake {
-      line: drain.line,
-      message: "'{drain.name}' reaches into or past '{manhole.name}'. Move it along the pipe, or "
-        + "join it to a manhole with 'into' in place of 'at'",
-    }
+    fail refusals.drain_in_shaft(drain, manhole)
   }
 
   if siting.crowded_crossing(pipe, drain) is some(crossing) {
-    fail Mistake {
-      line: drain.line,
-      message: "'{drain.name}' is too near '{crossing.name}': their edges have to be "
-        + "{meters(crossing.clearance)} apart, on plan",
-    }
+    fail refusals.drain_near_crossing(drain, crossing)
   }
 }
 
-fn check_arrival(pipe: Pipe, drain: Drain) {
-  doubt = doubts.doubt_about_arrival(pipe, drain) else return
-  fail Mistake { line: drain.line, message: "'{drain.name}' arrives {explain(doubt, "invert")}" }
-}
-
-fn no_outlet(manhole: Str) -> Mistake {
-  Mistake { line: none, message: "no pipe leaves '{manhole}', so it can't drain" }
-}
-
-fn Survey.network(self) -> Network {
-  plant = @plant else fail Mistake { line: none, message: "there's no 'plant' line" }
-  if @pipes.is_empty() {
-    fail Mistake { line: none, message: "there's no 'pipe' line" }
-  }
-
+fn Survey.network(self, plant: WrittenPlant) -> Network {
+  if @pipes.is_empty() { fail refusals.missing_line("pipe") }
   for name, _ in @manholes {
-    if name != plant.name and not @outlets.has(name) { fail no_outlet(name) }
+    if name != plant.manhole.name and not @outlets.has(name) { fail refusals.no_outlet(name) }
   }
 
   var joined = Network.join(
     @drainage_order().map(name => @pipes[@outlets[name]]),
-    @manholes[plant.name],
+    plant.manhole,
     plant.invert,
-    @title else "Sewer to {plant.name}",
+    @title else "Sewer to {plant.manhole.name}",
   ) else panic("each manhole has one outlet, and the pipes are in order")
   joined.backdrop = @backdrop else 0
   joined
@@ -345,9 +315,6 @@ fn Survey.drainage_order(self) -> List<Text> {
   inner = @pipes.filter(pipe => @outlets.has(pipe.to.name))
   match graph.dependency_order(@outlets.keys(), inner.map(pipe => (pipe.to.name, pipe.from.name))) {
     :sorted(names) => names
-    :cycle(names) => fail Mistake {
-      line: none,
-      message: "the pipes from '{names[0]}' run in a loop, and never reach the plant",
-    }
+    :cycle(names) => fail refusals.pipes_in_loop(names[0])
   }
 }
