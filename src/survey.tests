@@ -1,6 +1,8 @@
 import ./model { arrival_of, edges, ground_along, in_meters }
+import ./network { Crossing, GroundPoint, Manhole, PipeSize }
 import ./sites { Feed, Kind, Link, Obstacle, Site, random_site }
-import ./units { Slope }
+import ./statements { Mistake }
+import ./units { Level, Slope }
 
 // Six lines, so that a line added to it is line 7.
 const base = """
