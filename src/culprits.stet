@@ -2,14 +2,23 @@
 // has been forced down may then have to go under a crossing that it would have passed over.
 import ./causes { Cause, Constraint }
 import ./design
-import ./network { Levels, Network, Pipe, draining_to }
+import ./network { Crossing, Levels, Network, Pipe, draining_to }
+import ./shortfalls { Shortfall }
 
-// A constraint, and where the line would arrive with something taken away.
-pub data Culprit { pipe: Pipe, constraint: Constraint, arrival: Int }
+pub type Culprit =
+  | cover_or_drain(with_no_crossings: Shortfall)
+  | crossing(pipe: Pipe, crossing: Crossing, arrival_without_it: Int)
+
+// The constraint to blame, and the pipe that it's on.
+pub fn Culprit.blamed(self) -> (Pipe, Constraint) {
+  match self {
+    :cover_or_drain(shortfall) => (shortfall.pipe, shortfall.constraint)
+    :crossing(pipe, crossing, _) => (pipe, :crossing(crossing))
+  }
+}
 
 // Takes the line that ends with pipe `last`, which is too low. Returns none if `cause` already
-// names what's to blame. A crossing comes with the arrival without it, and the cover or a drain
-// with the arrival with no crossings at all.
+// names what's to blame.
 pub fn find(
   network: Network,
   inlets: [List<Int>],
@@ -21,7 +30,9 @@ pub fn find(
   if cause.constraint is :cover(_) | :drain(_) and cause.steepened_by is none { return none }
 
   line = draining_to(inlets, last)
-  if named_first(with_first_crossings(network, line, 0)) is some(culprit) { return culprit }
+  if shortfalls.find(with_first_crossings(network, line, 0)) is some(shortfall) {
+    return :cover_or_drain(shortfall)
+  }
 
   // Put back from upstream, each crossing can only lower the line.
   places = line.flat_map(at => network.pipes[at].crossings.map(crossing => (at, crossing)))
@@ -33,19 +44,11 @@ pub fn find(
   (at, crossing) = places.get(harmless) else panic("the line is too low with all its crossings")
   is_named = cause.constraint == :crossing(crossing) or cause.steepened_by == crossing
   if is_named and at == cause.position { return none }
-  Culprit {
-    pipe: network.pipes[at],
-    constraint: :crossing(crossing),
-    arrival: causes.arrival_without(network, inlets, laid, at, crossing),
-  }
-}
-
-// What's named first for a network of just one line, with its arrival, if it's too low.
-pub fn named_first(line: Network) -> Culprit? {
-  (laid, last) = (design.lay_all(line), line.pipes.size - 1)
-  if laid[last].end >= line.plant_invert { return none }
-  Cause { pipe, constraint, .. } = causes.trace_back(line, line.inlets(), laid, last)
-  Culprit { pipe, constraint, arrival: laid[last].end }
+  :crossing(
+    network.pipes[at],
+    crossing,
+    causes.arrival_without(network, inlets, laid, at, crossing),
+  )
 }
 
 // A network of just this line, which keeps only the first `count` of its crossings.

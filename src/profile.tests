@@ -288,8 +288,10 @@ test "each constraint that's named is ringed, and nothing else is" (seed: u64) {
   var named = List<(Text, Constraint)>()
   for arrival in Schedule(survey.parse(expected.site.text())).arrivals {
     if arrival.cause is some(cause) { named.push((cause.pipe.from.name, cause.constraint)) }
-    if arrival.culprit is some(first) {
-      named.push_unique((first.pipe.from.name, first.constraint))
+    match arrival.culprit {
+      some(:cover_or_drain(first)) => named.push_unique((first.pipe.from.name, first.constraint))
+      some(:crossing(pipe, first, _)) => named.push_unique((pipe.from.name, :crossing(first)))
+      none => {}
     }
   }
 

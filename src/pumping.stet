@@ -1,19 +1,19 @@
 // Works out which drains have to be pumped, for a line that's too low to reach the plant.
-import ./culprits { Culprit }
 import ./design
 import ./network { Drain, Levels, Network, Pipe, draining_to }
 import ./rules { could_serve, reaches_plant }
+import ./shortfalls { Shortfall }
 import ./trials { Trial, asks_only_that_drain }
 
 pub type Pumping =
-  | futile(Culprit)                            // The line is too low even with no drains.
+  | futile(with_no_drains: Shortfall)
   | needed(drains: List<Drain>, arrival: Int)  // The arrival is with all the other drains.
 
 // A drain, and the position of its pipe in a line.
 data Joint { pipe: Int, drain: Drain }
 
 // Takes the line that ends with pipe `last`, which is too low. Returns none if it has no drains.
-pub fn advise(network: Network, inlets: [List<Int>], last: Int) -> Pumping? {
+pub fn plan(network: Network, inlets: [List<Int>], last: Int) -> Pumping? {
   line = draining_to(inlets, last)
   if line.all(at => network.pipes[at].drains.is_empty()) { return none }
 
@@ -24,7 +24,7 @@ pub fn advise(network: Network, inlets: [List<Int>], last: Int) -> Pumping? {
   }
 
   bare = network.with_only(pipes)
-  if culprits.named_first(bare) is some(culprit) { return :futile(culprit) }
+  if shortfalls.find(bare) is some(shortfall) { return :futile(shortfall) }
 
   (pumped, arrival) = choose(bare, joints.sorted_by(joint => joint.drain.line))
   :needed(pumped.map(joint => joint.drain), arrival)

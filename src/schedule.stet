@@ -41,7 +41,8 @@ pub fn Schedule.blamed(self) -> Blamed {
     }
 
     if arrival.culprit is some(culprit) {
-      blamed.get_or_insert(culprit.pipe.from.name, []).push_unique(culprit.constraint)
+      (pipe, constraint) = culprit.blamed()
+      blamed.get_or_insert(pipe.from.name, []).push_unique(constraint)
     }
   }
 

@@ -4,6 +4,7 @@ import ./culprits { Culprit }
 import ./network { Levels, Network, Pipe }
 import ./pumping { Pumping }
 import ./rules { is_designed }
+import ./shortfalls { Shortfall }
 import ./units { meters }
 
 // A pipe that ends at the plant. It has a cause only if it's too low, and a culprit as well if
@@ -50,7 +51,7 @@ pub fn arrivals(network: Network, laid: [Levels]) -> List<Arrival> {
       none
     }
 
-    advice = if is_too_low { pumping.advise(network, inlets, at) } else { none }
+    advice = if is_too_low { pumping.plan(network, inlets, at) } else { none }
     found.push(Arrival { pipe: at, level, cause, culprit, pumping: advice })
   }
 
@@ -91,34 +92,34 @@ pub fn Arrival.reasons(self, network: Network) -> List<Text> {
     sentences.push("Without {meant}, it would arrive at {against_inlet(network, level)}.")
   }
 
-  if @culprit is some(culprit) { sentences.append(accuse(network, culprit)) }
-  if @pumping is some(advice) { sentences.append(advise(network, advice)) }
+  if @culprit is some(culprit) { sentences.append(culprit_sentences(network, culprit)) }
+  if @pumping is some(plan) { sentences.append(pumping_sentences(network, plan)) }
   sentences
 }
 
-fn accuse(network: Network, culprit: Culprit) -> List<Text> {
-  match culprit.constraint {
-    :cover(_) | :drain(_) => [even_with_no("crossings", network, culprit)]
-    :crossing(crossing) => [
+fn culprit_sentences(network: Network, culprit: Culprit) -> List<Text> {
+  match culprit {
+    :cover_or_drain(shortfall) => [even_with_no("crossings", network, shortfall)]
+    :crossing(pipe, crossing, arrival_without_it) => [
       "Working downstream, the first crossing to force it too low is {crossing.name}, at "
-        + "{place(culprit.pipe, crossing.at())}.",
-      "Without just that one, it would arrive at {against_inlet(network, culprit.arrival)}.",
+        + "{place(pipe, crossing.at())}.",
+      "Without just that one, it would arrive at {against_inlet(network, arrival_without_it)}.",
     ]
   }
 }
 
-fn advise(network: Network, advice: Pumping) -> List<Text> {
-  match advice {
-    :futile(culprit) => [even_with_no("drains", network, culprit)]
+fn pumping_sentences(network: Network, plan: Pumping) -> List<Text> {
+  match plan {
+    :futile(shortfall) => [even_with_no("drains", network, shortfall)]
     :needed(drains, arrival) => drains.map(
       drain => "To reach the plant, pump the drain from {drain.name}."
     ) + ["It would then arrive at {against_inlet(network, arrival)}."]
   }
 }
 
-fn even_with_no(things: Str, network: Network, culprit: Culprit) -> Text {
-  "Even with no {things}, it would arrive at {against_inlet(network, culprit.arrival)}, forced "
-    + "down by {describe(culprit.pipe, culprit.constraint)}."
+fn even_with_no(things: Str, network: Network, shortfall: Shortfall) -> Text {
+  "Even with no {things}, it would arrive at {against_inlet(network, shortfall.arrival)}, forced "
+    + "down by {describe(shortfall.pipe, shortfall.constraint)}."
 }
 
 fn place(pipe: Pipe, at: Int) -> Text {
