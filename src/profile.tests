@@ -287,8 +287,9 @@ test "each constraint that's named is ringed, and nothing else is" (seed: u64) {
   (expected, page) = draw_site(random_site(seed, each(Kind.all)))
   var named = List<(Text, Constraint)>()
   for arrival in Schedule(survey.parse(expected.site.text())).arrivals {
-    if arrival.cause is some(cause) { named.push((cause.pipe.from.name, cause.constraint)) }
-    match arrival.culprit {
+    :too_low(diagnosis) = arrival.verdict else continue
+    named.push((diagnosis.cause.pipe.from.name, diagnosis.cause.constraint))
+    match diagnosis.culprit {
       some(:cover_or_drain(first)) => named.push_unique((first.pipe.from.name, first.constraint))
       some(:crossing(pipe, first, _)) => named.push_unique((pipe.from.name, :crossing(first)))
       none => {}

@@ -4,7 +4,7 @@ import ./causes { Constraint }
 import ./design
 import ./network { Network }
 import ./runs { Run, shows_design }
-import ./verdict { Arrival, is_true_of }
+import ./verdict { Arrival, Diagnosis, is_true_of }
 
 pub data Schedule { network: Network, runs: List<Run>, arrivals: List<Arrival> }
 
@@ -36,12 +36,10 @@ pub type Blamed = Map<Text, List<Constraint>>
 pub fn Schedule.blamed(self) -> Blamed {
   var blamed = Blamed()
   for arrival in @arrivals {
-    if arrival.cause is some(cause) {
-      blamed.get_or_insert(cause.pipe.from.name, []).push(cause.constraint)
-    }
-
-    if arrival.culprit is some(culprit) {
-      (pipe, constraint) = culprit.blamed()
+    :too_low(Diagnosis { cause, culprit, .. }) = arrival.verdict else continue
+    blamed.get_or_insert(cause.pipe.from.name, []).push(cause.constraint)
+    if culprit is some(first) {
+      (pipe, constraint) = first.blamed()
       blamed.get_or_insert(pipe.from.name, []).push_unique(constraint)
     }
   }

@@ -305,7 +305,8 @@ test "an arrival without a crossing is for the one that was named last" (seed: u
 fn check_causes(site: Site) {
   network = survey.parse(Site { ..site, invert: 999 }.text())
   for arrival in Schedule(network).arrivals {
-    cause = arrival.cause else panic("the inlet is above the ground")
+    :too_low(diagnosis) = arrival.verdict else panic("the inlet is above the ground")
+    cause = diagnosis.cause
     expect cause.levels.end - cause.later_falls - cause.later_drops == arrival.level
     if cause.arrival_without is some(level) { expect level >= arrival.level }
     if cause.steepened_by is not none { continue }

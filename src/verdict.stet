@@ -1,22 +1,29 @@
 // Says whether each line reaches the plant, and why not.
 import ./causes { Cause, Constraint, explains }
 import ./culprits { Culprit }
-import ./network { Levels, Network, Pipe }
+import ./network { Levels, Network, Pipe, lists_inlets }
 import ./pumping { Pumping }
 import ./rules { is_designed }
 import ./shortfalls { Shortfall }
 import ./units { meters }
 
-// A pipe that ends at the plant. It has a cause only if it's too low, and a culprit as well if
-// something else was the first to make it so. It has `pumping` if it's too low and has drains.
-pub data Arrival { pipe: Int, level: Int, cause: Cause?, culprit: Culprit?, pumping: Pumping? }
+// A pipe that ends at the plant.
+pub data Arrival { pipe: Int, level: Int, verdict: Verdict }
+
+pub type Verdict = drains | too_low(Diagnosis)
+
+pub data Diagnosis {
+  cause: Cause,       // what sets the line's level
+  culprit: Culprit?,  // what first made it too low, if that's something else
+  pumping: Pumping?,  // none if the line has no drains
+}
 
 pub spec fn is_true_of(network: Network, laid: [Levels], arrival: Arrival) -> Bool {
   network.pipes.get(arrival.pipe)?.to == network.plant
     and laid.get(arrival.pipe)?.end == arrival.level
-    and (arrival.cause is not none) == (arrival.level < network.plant_invert)
-    and if arrival.cause is some(cause) {
-      explains(network, laid, cause, arrival.pipe)
+    and (arrival.verdict is :too_low(_)) == (arrival.level < network.plant_invert)
+    and if arrival.verdict is :too_low(diagnosis) {
+      explains(network, laid, diagnosis.cause, arrival.pipe)
     } else {
       true
     }
@@ -43,22 +50,29 @@ pub fn arrivals(network: Network, laid: [Levels]) -> List<Arrival> {
   for at, pipe in network.pipes {
     if pipe.next is not none { continue }
     level = laid[at].end
-    is_too_low = level < network.plant_invert
-    cause: Cause? = if is_too_low { causes.trace_back(network, inlets, laid, at) } else { none }
-    culprit = if cause is some(named) {
-      culprits.find(network, inlets, laid, at, named)
+    verdict: Verdict = if level < network.plant_invert {
+      :too_low(diagnose(network, inlets, laid, at))
     } else {
-      none
+      :drains
     }
 
-    advice = if is_too_low { pumping.plan(network, inlets, at) } else { none }
-    found.push(Arrival { pipe: at, level, cause, culprit, pumping: advice })
+    found.push(Arrival { pipe: at, level, verdict })
   }
 
   found
 }
 
-pub fn Arrival.is_too_low(self) -> Bool { @cause is not none }
+fn diagnose(network: Network, inlets: [List<Int>], laid: [Levels], last: Int) -> Diagnosis {
+  proved require is_designed(network, laid) and lists_inlets(network, inlets)
+  proved require 0 <= last < laid.size
+  claim explains(network, laid, result.cause, last)
+
+  cause = causes.trace_back(network, inlets, laid, last)
+  culprit = culprits.find(network, inlets, laid, last, cause)
+  Diagnosis { cause, culprit, pumping: pumping.plan(network, inlets, last) }
+}
+
+pub fn Arrival.is_too_low(self) -> Bool { @verdict is :too_low(_) }
 
 pub fn Arrival.headline(self, network: Network) -> Text {
   pipe = network.pipes[@pipe]
@@ -68,7 +82,14 @@ pub fn Arrival.headline(self, network: Network) -> Text {
 
 // The sentences that follow the headline.
 pub fn Arrival.reasons(self, network: Network) -> List<Text> {
-  cause = @cause else return []
+  :too_low(diagnosis) = @verdict else return []
+  var sentences = cause_sentences(network, diagnosis.cause)
+  if diagnosis.culprit is some(culprit) { sentences.append(culprit_sentences(network, culprit)) }
+  if diagnosis.pumping is some(plan) { sentences.append(pumping_sentences(network, plan)) }
+  sentences
+}
+
+fn cause_sentences(network: Network, cause: Cause) -> List<Text> {
   var sentences: List<Text> = ["Forced down by {describe(cause.pipe, cause.constraint)}."]
   if cause.steepened_by is some(crossing) {
     sentences.push("That pipe can't lie flatter, as it has to pass over {crossing.name}.")
@@ -92,8 +113,6 @@ pub fn Arrival.reasons(self, network: Network) -> List<Text> {
     sentences.push("Without {meant}, it would arrive at {against_inlet(network, level)}.")
   }
 
-  if @culprit is some(culprit) { sentences.append(culprit_sentences(network, culprit)) }
-  if @pumping is some(plan) { sentences.append(pumping_sentences(network, plan)) }
   sentences
 }
 
