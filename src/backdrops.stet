@@ -1,6 +1,6 @@
 // Takes up each drop that's too small to build, by laying the pipe that comes in steeper.
 import ./design
-import ./laying
+import ./headroom
 import ./network { Levels, Network }
 import ./rules { can_follow, has_permitted_slope, is_acceptable, keeps_limits, misses }
 
@@ -63,6 +63,6 @@ fn built_end(network: Network, laid: [Levels], at: Int) -> Int {
   if fall > pipe.size.steepest.greatest_fall(pipe.length) { return end }
 
   // A lower pipe still has its cover and its drains, but may come down on what it passed over.
-  if pipe.crossings.any(crossing => laying.hits(pipe, start, fall, crossing)) { return end }
+  if pipe.crossings.any(crossing => headroom.hits(pipe, start, fall, crossing)) { return end }
   lowered
 }

@@ -1,5 +1,6 @@
 // Works out which constraint set the level at which a line reaches the plant.
 import ./design { ceiling_from, ceiling_of }
+import ./headroom { is_over_crossing, is_under_crossing, is_under_drain, is_under_ground }
 import ./laying
 import ./network { Crossing, Drain, GroundPoint, Levels, Network, Pipe, lists_inlets }
 import ./rules {
@@ -177,8 +178,8 @@ fn what_holds_down(pipe: Pipe, levels: Levels) -> (Constraint, Crossing?)? {
     prove not is_acceptable(pipe, end + fall - 1, end)
     prove has_permitted_slope(pipe, end + fall - 1, end)
     steepened_by = pipe.crossings.first_where(crossing => {
-      not is_laid_under(pipe, levels.start, levels.fall(), crossing)
-        and not is_laid_over(pipe, end + fall - 1, fall - 1, crossing)
+      not is_under_crossing(pipe, levels.start, levels.fall(), crossing)
+        and not is_over_crossing(pipe, end + fall - 1, fall - 1, crossing)
     }) else impossible("a pipe with room to lie flatter would have been laid flatter")
 
     proof lower_hits_it_too(pipe, end + fall - 1, end, steepened_by)
@@ -231,7 +232,7 @@ fn last_broken(pipe: Pipe, levels: Levels, start: Int, fall: Distance) -> Constr
   }
 
   ground = pipe.ground()
-  last_point = ground.last_where(point => not is_buried(pipe, start, fall, point))
+  last_point = ground.last_where(point => not is_under_ground(pipe, start, fall, point))
 
   // The ground has both manholes, and all the points between them.
   prove if last_point is none { is_covered(pipe, start, start - fall) } by {
@@ -241,11 +242,11 @@ fn last_broken(pipe: Pipe, levels: Levels, start: Int, fall: Distance) -> Constr
   }
 
   last_crossing = pipe.crossings.last_where(crossing => {
-    is_laid_under(pipe, levels.start, levels.fall(), crossing)
-      and not is_laid_under(pipe, start, fall, crossing)
+    is_under_crossing(pipe, levels.start, levels.fall(), crossing)
+      and not is_under_crossing(pipe, start, fall, crossing)
   })
 
-  last_drain = pipe.drains.last_where(drain => not laying.is_under_drain(pipe, start, fall, drain))
+  last_drain = pipe.drains.last_where(drain => not is_under_drain(pipe, start, fall, drain))
   furthest_other = max(last_point?.at else -1, last_crossing?.near_edge else -1)
   if last_drain is some(drain) and furthest_other < drain.distance() { return :drain(drain) }
 
@@ -256,24 +257,6 @@ fn last_broken(pipe: Pipe, levels: Levels, start: Int, fall: Distance) -> Constr
   prove if last_crossing is none { last_point is none and last_drain is none }
 
   :crossing(try last_crossing)
-}
-
-fn is_buried(pipe: Pipe, start: Int, fall: Distance, point: GroundPoint) -> Bool {
-  claim result == is_covered_at(pipe, start, start - fall, point)
-
-  start <= laying.highest_start_under_ground(pipe, fall, point)
-}
-
-fn is_laid_over(pipe: Pipe, start: Int, fall: Distance, crossing: Crossing) -> Bool {
-  claim result == passes_over(pipe, start, start - fall, crossing)
-
-  start >= laying.lowest_start_over_crossing(pipe, fall, crossing)
-}
-
-fn is_laid_under(pipe: Pipe, start: Int, fall: Distance, crossing: Crossing) -> Bool {
-  claim result == passes_under(pipe, start, start - fall, crossing)
-
-  start <= laying.highest_start_under_crossing(pipe, fall, crossing)
 }
 
 // Lays the line again from pipe `first` to the plant, without one of that pipe's crossings.

@@ -1,4 +1,4 @@
-import ./network { PipeSize }
+import ./network { Crossing, PipeSize }
 import ./samples { drain_at, main_at, pipe_between, pipe_crossing }
 
 const no_ceiling = 99_000

@@ -1,5 +1,5 @@
 // Divides a designed network into runs, which are the lines that are drawn from the side.
-import ./laying
+import ./headroom
 import ./network { Crossing, Drain, GroundPoint, Levels, Manhole, Network, Pipe, lists_inlets }
 import ./rules { is_above, is_below, misses, passes_under, picks_up, scaled_invert }
 
@@ -75,8 +75,9 @@ pub fn Span.passing(self, crossing: Crossing) -> Passing {
   claim not leaves_gap(self, crossing, result.is_under, result.gap + 1)
   claim if misses(@pipe, @levels.start, @levels.end, crossing) { result.gap >= crossing.clearance }
 
-  spare_under = laying.highest_start_under_crossing(@pipe, @levels.fall(), crossing) - @levels.start
-  spare_over = @levels.start - laying.lowest_start_over_crossing(@pipe, @levels.fall(), crossing)
+  spare_under =
+    headroom.highest_start_under_crossing(@pipe, @levels.fall(), crossing) - @levels.start
+  spare_over = @levels.start - headroom.lowest_start_over_crossing(@pipe, @levels.fall(), crossing)
   is_under = spare_under >= 0
   Passing { is_under, gap: crossing.clearance + if is_under { spare_under } else { spare_over } }
 }
@@ -87,7 +88,7 @@ pub fn Span.drain_gap(self, drain: Drain) -> Int {
   claim if picks_up(@pipe, @levels.start, @levels.end, drain) { result >= 0 }
 
   if drain.at is none { return drain.arrival - @levels.start }
-  laying.highest_start_under_drain(@pipe, @levels.fall(), drain) - @levels.start
+  headroom.highest_start_under_drain(@pipe, @levels.fall(), drain) - @levels.start
 }
 
 spec fn leaves_drain_gap(span: Span, drain: Drain, gap: Int) -> Bool {

@@ -1,5 +1,6 @@
 // Puts drains back on a line one by one, as long as it reaches the plant.
 import ./design { ceiling_from, ceiling_of }
+import ./headroom
 import ./laying
 import ./network { Drain, Levels, Network, adds_drain, lists_inlets }
 import ./rules { can_lay, could_serve, is_under_inlets, keeps_limits, picks_up, reaches_plant }
@@ -53,7 +54,7 @@ pub fn Trial.put_back(edit self, at: Int, drain: Drain) -> Bool {
   }
 
   spec before = @line
-  fits = laying.is_under_drain(@line.pipes[at], @laid[at].start, @laid[at].fall(), drain)
+  fits = headroom.is_under_drain(@line.pipes[at], @laid[at].start, @laid[at].fall(), drain)
   @line.push_drain(at, drain)
   proof asks_only_that_drain(before, @line, at, drain)
   if fits { return true }
