@@ -247,16 +247,27 @@ fn last_broken(pipe: Pipe, levels: Levels, start: Int, fall: Distance) -> Constr
   })
 
   last_drain = pipe.drains.last_where(drain => not is_under_drain(pipe, start, fall, drain))
-  furthest_other = max(last_point?.at else -1, last_crossing?.near_edge else -1)
-  if last_drain is some(drain) and furthest_other < drain.distance() { return :drain(drain) }
 
-  if last_point is some(point) and (last_crossing?.near_edge else 0) <= point.at {
-    return :cover(point)
+  // At the same place, the cover is named before a crossing, and a crossing before a drain.
+  var furthest: Constraint? = none
+  if last_point is some(point) { furthest = :cover(point) }
+  if last_crossing is some(crossing) { furthest = further_of(furthest, :crossing(crossing)) }
+  if last_drain is some(drain) { furthest = further_of(furthest, :drain(drain)) }
+  furthest
+}
+
+// The one that's further downstream, or `first` if they're at the same place.
+fn further_of(take first: Constraint?, take second: Constraint) -> Constraint {
+  if first is some(kept) and kept.distance() >= second.distance() { kept } else { second }
+}
+
+// How far along its pipe it holds the pipe down.
+fn Constraint.distance(self) -> Distance {
+  match self {
+    :cover(point) => point.at
+    :crossing(crossing) => crossing.near_edge
+    :drain(drain) => drain.distance()
   }
-
-  prove if last_crossing is none { last_point is none and last_drain is none }
-
-  :crossing(try last_crossing)
 }
 
 // Lays the line again from pipe `first` to the plant, without one of that pipe's crossings.
