@@ -1,5 +1,5 @@
-// Collects SVG shapes. Coordinates are pixels from the top left, and a style is a class in
-// style.html or drain-style.html.
+// Collects SVG shapes. Coordinates are pixels from the top left, and a style is a class in the
+// styles that `svg` is given.
 import markup
 import unicode
 
@@ -88,22 +88,12 @@ pub fn Canvas.place(edit self, other: Canvas, corner: Point) {
   )
 }
 
-const style_sheet: Html = embed "style.html"
-const drain_style_sheet: Html = embed "drain-style.html"
-
-pub fn Canvas.svg(
-  self,
-  title: Str,
-  least_width: F64,
-  height: F64,
-  has_drains: Bool = false,
-) -> Text {
-  drain_styles: Html = if has_drains { drain_style_sheet } else { "" }
+pub fn Canvas.svg(self, title: Str, styles: Html, least_width: F64, height: F64) -> Text {
   width = number(max(least_width, @right + 16.0))
   document: Html = """
     <svg xmlns='http://www.w3.org/2000/svg' width='{width}' height='{number(height)}' viewBox='0 0 {width} {number(height)}'>
     <title>{title}</title>
-    {style_sheet}{drain_styles}<rect class='paper' width='100%' height='100%'/>
+    {styles}<rect class='paper' width='100%' height='100%'/>
     {@shapes}</svg>
 
     """

@@ -30,7 +30,7 @@ fn drawing(extra: Str) -> Text {
   panel = panels.cut(schedule.runs[0])[0]
   labels = flags.stack(flags_of(layout, panel, schedule.blamed()))
   _ = draw(edit canvas, layout, panel, schedule.blamed(), 100.0 - flags.height(labels))
-  canvas.svg("", 0.0, 0.0).replace("\"", "'")
+  canvas.svg("", "", 0.0, 0.0).replace("\"", "'")
 }
 
 test "the ground, the cover and the pipe are drawn to scale" {

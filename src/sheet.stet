@@ -1,4 +1,5 @@
 // The schedule as an SVG sheet: the verdict, and then each run above its table.
+import markup
 import unicode/wrapping
 import ./canvas { Canvas, Font, Point }
 import ./figures { SpanFigure, StationFigure, notes_on }
@@ -8,6 +9,11 @@ import ./profile
 import ./schedule { Blamed, Schedule }
 
 const row_height = 20.0
+
+// The drains' styles are apart so that a sheet with no drains has no trace of them, as in its key.
+// Merging the two files would change the bytes of every sheet.
+const common_styles: Html = embed "style.html"
+const drain_styles: Html = embed "drain-style.html"
 
 // `y` is how far down the sheet has been filled.
 type Sheet { canvas: Canvas, layout: Layout, y: F64 }
@@ -25,12 +31,8 @@ pub fn svg(schedule: Schedule) -> Text {
   has_drains = schedule.network.pipes.any(pipe => not pipe.drains.is_empty())
   sheet.draw_key(has_drains)
   sheet.draw_panels(all_panels, schedule.blamed())
-  sheet.canvas.svg(
-    schedule.network.title,
-    sheet.layout.edge() + margin,
-    sheet.y + margin,
-    has_drains,
-  )
+  styles: Html = if has_drains { "{common_styles}{drain_styles}" } else { common_styles }
+  sheet.canvas.svg(schedule.network.title, styles, sheet.layout.edge() + margin, sheet.y + margin)
 }
 
 // Writes one line at the left margin.
