@@ -59,5 +59,5 @@ fn with_first_crossings(network: Network, line: [Int], count: Int) -> Network {
     left -= pipe.crossings.size
   }
 
-  network.with_only(pipes)
+  network.for_line(pipes)
 }

@@ -226,7 +226,7 @@ pub fn Network.pop_drain(edit self, at: Int) -> Drain {
 }
 
 // A network of one line to the same plant.
-pub fn Network.with_only(self, line: [Pipe]) -> Network {
+pub fn Network.for_line(self, line: [Pipe]) -> Network {
   Network.join(line, @plant, @plant_invert, "") else panic("a line has all of its pipes, in order")
 }
 

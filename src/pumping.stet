@@ -23,7 +23,7 @@ pub fn plan(network: Network, inlets: [List<Int>], last: Int) -> Pumping? {
     pipe.drains.clear()
   }
 
-  bare = network.with_only(pipes)
+  bare = network.for_line(pipes)
   if shortfalls.find(bare) is some(shortfall) { return :futile(shortfall) }
 
   (pumped, arrival) = choose(bare, joints.sorted_by(joint => joint.drain.line))

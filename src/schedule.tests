@@ -63,18 +63,29 @@ fn wording(link: Link, limit: Limit) -> Text {
   }
 }
 
-fn with_only(site: Site, is_kept: fn(Obstacle) -> Bool) -> Model {
+// The model of a site that keeps only some of its crossings, or of its drains.
+fn model_keeping(
+  site: Site,
+  crossings: fn(Obstacle) -> Bool = is_always_kept,
+  drains: fn(Feed) -> Bool = is_always_kept,
+) -> Model {
   var eased = copy site
-  for edit link in eased.links { link.obstacles.retain(is_kept) }
+  for edit link in eased.links {
+    link.obstacles.retain(crossings)
+    link.feeds.retain(drains)
+  }
+
   Model(eased)
 }
+
+fn is_always_kept<T>(_item: T) -> Bool { true }
 
 // Every true account of what first forces the line too low, to follow one that names these.
 fn true_endings(expected: Model, last: Int, limit: Limit, over: Obstacle?) -> List<List<Text>> {
   if limit is not :obstacle(_) and over is none { return [[]] }
 
   site = expected.site
-  bare = with_only(site, _ => false)
+  bare = model_keeping(site, crossings: _ => false)
   if bare.is_too_low(last) {
     opening = "Even with no crossings, it would arrive at {bare.arrival(last)}, forced"
     return true_reasons(bare, last, last, 0, 0)
@@ -87,15 +98,18 @@ fn true_endings(expected: Model, last: Int, limit: Limit, over: Obstacle?) -> Li
       .filter(other => other != link and expected.route(other.from, 0).has(link.from))
       .flat_map(other => other.obstacles)
     for suspect in link.obstacles.sorted_by(other => other.at) {
-      if with_only(site, other => earlier.has(other)).is_too_low(last) { break }
+      if model_keeping(site, crossings: other => earlier.has(other)).is_too_low(last) { break }
       earlier.push(suspect)
-      if not with_only(site, other => earlier.has(other)).is_too_low(last) { continue }
+      if not model_keeping(site, crossings: other => earlier.has(other)).is_too_low(last) {
+        continue
+      }
+
       if limit == :obstacle(suspect) or over == suspect {
         found.push([])
         continue
       }
 
-      eased = with_only(site, other => other != suspect)
+      eased = model_keeping(site, crossings: other => other != suspect)
       found.push([
         "Working downstream, the first crossing to force it too low is {suspect.name}, at "
           + "{in_meters(suspect.at)} along the pipe from M{link.from} to M{link.to}.",
@@ -134,7 +148,7 @@ fn true_reasons(
     }
 
     if limit is :obstacle(named) {
-      eased = with_only(site, other => other != named)
+      eased = model_keeping(site, crossings: other => other != named)
       meant = if over is none { "that crossing" } else { "{named.name} at {in_meters(named.at)}" }
       sentences.push("Without {meant}, it would arrive at {eased.arrival(last)}.")
     }
@@ -155,12 +169,6 @@ fn true_reasons(
   found
 }
 
-fn with_drains(site: Site, is_kept: fn(Feed) -> Bool) -> Model {
-  var eased = copy site
-  for edit link in eased.links { link.feeds.retain(is_kept) }
-  Model(eased)
-}
-
 // Every true way to end the reasons with what to pump.
 fn true_advice(expected: Model, last: Int) -> List<List<Text>> {
   site = expected.site
@@ -168,7 +176,7 @@ fn true_advice(expected: Model, last: Int) -> List<List<Text>> {
     site.links.filter(link => expected.route(link.from, 0).has(last)).flat_map(link => link.feeds)
   if feeds.is_empty() { return [[]] }
 
-  bare = with_drains(site, _ => false)
+  bare = model_keeping(site, drains: _ => false)
   if bare.is_too_low(last) {
     opening = "Even with no drains, it would arrive at {bare.arrival(last)}, forced"
     return true_reasons(bare, last, last, 0, 0)
@@ -178,14 +186,14 @@ fn true_advice(expected: Model, last: Int) -> List<List<Text>> {
   text = site.text()
   var kept = List<Feed>(), sentences = List<Text>()
   for feed in feeds.sorted_by(feed => text.cut_text("drain {feed.name} ").0.size) {
-    if with_drains(site, other => other == feed or kept.has(other)).is_too_low(last) {
+    if model_keeping(site, drains: other => other == feed or kept.has(other)).is_too_low(last) {
       sentences.push("To reach the plant, pump the drain from {feed.name}.")
     } else {
       kept.push(feed)
     }
   }
 
-  served = with_drains(site, other => kept.has(other))
+  served = model_keeping(site, drains: other => kept.has(other))
   [sentences + ["It would then arrive at {served.arrival(last)}."]]
 }
 
@@ -222,14 +230,14 @@ test "the reasons that are printed are true of the model, to the millimeter" (se
 // Moves the inlet to where the first line is too low, and mostly because of what it crosses.
 fn with_inlet_missed(site: Site, seed: u64) -> Site {
   lowest = Model(site).line(1).end
-  highest = with_only(site, _ => false).line(1).end
+  highest = model_keeping(site, crossings: _ => false).line(1).end
   Site { ..site, invert: lowest + 1 + Int(seed % u64(highest - lowest + 1)) }
 }
 
 // Moves the inlet to where the first line reaches it with no drains, and mostly not with them all.
 fn with_pumps_needed(site: Site, seed: u64) -> Site {
   lowest = Model(site).line(1).end
-  highest = with_drains(site, _ => false).line(1).end
+  highest = model_keeping(site, drains: _ => false).line(1).end
   Site { ..site, invert: highest - Int(seed % u64(highest - lowest + 1)) }
 }
 
@@ -273,7 +281,7 @@ const punctuation = ascii_set(",.")
 test "whatever is wholly to blame for a line that's too low is named" (seed: u64) {
   site = with_inlet_missed(random_site(seed, each(Kind.tiny, :crowded, :tiny_fed)), seed)
   reasons = printed_reasons(Model(site), 1)
-  if with_only(site, _ => false).is_too_low(1) {
+  if model_keeping(site, crossings: _ => false).is_too_low(1) {
     expect reasons.any(
       reason => reason.contains("down by the cover") or reason.contains("down by the drain")
     )
@@ -281,8 +289,8 @@ test "whatever is wholly to blame for a line that's too low is named" (seed: u64
 
   for suspect in site.links.flat_map(link => link.obstacles) {
     expect mentions(reasons, suspect)
-      or not with_only(site, other => other == suspect).is_too_low(1)
-      or with_only(site, other => other != suspect).is_too_low(1)
+      or not model_keeping(site, crossings: other => other == suspect).is_too_low(1)
+      or model_keeping(site, crossings: other => other != suspect).is_too_low(1)
   }
 }
 
@@ -296,7 +304,7 @@ test "an arrival without a crossing is for the one that was named last" (seed: u
     if words.last_where(word => names.has(word)) is some(name) { named = name }
     if not reason.starts_with("Without") { continue }
 
-    eased = with_only(site, other => other.name != named)
+    eased = model_keeping(site, crossings: other => other.name != named)
     expect names.has(named) and reason.ends_with("it would arrive at {eased.arrival(1)}.")
   }
 }
