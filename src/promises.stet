@@ -1,4 +1,5 @@
-// The harms that must never happen, proved of the finished design. Nothing calls these lemmas.
+// The harms that must never happen, proved of the finished design. These lemmas never run. Each is
+// proved whether or not it's used, and trials.stet uses `no_other_levels_arrive_higher` in a proof.
 import ./backdrops { final_levels, is_taken_up }
 import ./causes { Cause, explains, runs_flat, stays_under }
 import ./design { lay_all }
