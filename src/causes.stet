@@ -231,6 +231,23 @@ fn last_broken(pipe: Pipe, levels: Levels, start: Int, fall: Distance) -> Constr
     passes_under(pipe, levels.start, levels.end, crossing)
   }
 
+  last_point = last_uncovered(pipe, start, fall)
+  last_crossing = pipe.crossings.last_where(crossing => {
+    is_under_crossing(pipe, levels.start, levels.fall(), crossing)
+      and not is_under_crossing(pipe, start, fall, crossing)
+  })
+
+  last_drain = pipe.drains.last_where(drain => not is_under_drain(pipe, start, fall, drain))
+  furthest_of(last_point, last_crossing, last_drain)
+}
+
+// The last point of the ground where a pipe with this start and fall would lack its cover.
+fn last_uncovered(pipe: Pipe, start: Int, fall: Distance) -> GroundPoint? {
+  claim (result is none) == is_covered(pipe, start, start - fall)
+  claim if result is some(point) {
+    is_on(pipe, :cover(point)) and not is_covered_at(pipe, start, start - fall, point)
+  }
+
   ground = pipe.ground()
   last_point = ground.last_where(point => not is_under_ground(pipe, start, fall, point))
 
@@ -241,18 +258,23 @@ fn last_broken(pipe: Pipe, levels: Levels, start: Int, fall: Distance) -> Constr
     prove every at, point in pipe.surveyed { ground[at + 1] == point }
   }
 
-  last_crossing = pipe.crossings.last_where(crossing => {
-    is_under_crossing(pipe, levels.start, levels.fall(), crossing)
-      and not is_under_crossing(pipe, start, fall, crossing)
-  })
+  last_point
+}
 
-  last_drain = pipe.drains.last_where(drain => not is_under_drain(pipe, start, fall, drain))
+// The one that's furthest downstream. At the same place, the cover is named before a crossing, and
+// a crossing before a drain.
+fn furthest_of(point: GroundPoint?, crossing: Crossing?, drain: Drain?) -> Constraint? {
+  claim match result {
+    some(:cover(chosen)) => point == chosen
+    some(:crossing(chosen)) => crossing == chosen
+    some(:drain(chosen)) => drain == chosen
+    none => point is none and crossing is none and drain is none
+  }
 
-  // At the same place, the cover is named before a crossing, and a crossing before a drain.
   var furthest: Constraint? = none
-  if last_point is some(point) { furthest = :cover(point) }
-  if last_crossing is some(crossing) { furthest = further_of(furthest, :crossing(crossing)) }
-  if last_drain is some(drain) { furthest = further_of(furthest, :drain(drain)) }
+  if point is some(given) { furthest = :cover(given) }
+  if crossing is some(given) { furthest = further_of(furthest, :crossing(given)) }
+  if drain is some(given) { furthest = further_of(furthest, :drain(given)) }
   furthest
 }
 
