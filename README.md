@@ -1,34 +1,18 @@
 # Gravity Sewer Long Section
 
-Sets the depths of a branching gravity sewer so that it picks up its drains, stays buried and misses
-the cables and mains that it crosses. It prints a report, and draws each run from the side on an SVG
-sheet. If the line arrives too low for the plant, both name the constraint that forced it down, and
-any drains to pump.
+This program is for an engineer who is sketching a sewer that has to reach a treatment plant by
+gravity alone. You describe the manholes, the ground, the pipes and your limits in a text file, called
+the *survey*. The program lays each pipe as shallow as it can, so that it picks up its drains, stays
+buried and misses the cables and mains that it crosses.
 
-    stet release -o out/long-section
-    out/long-section examples/mill-lane.txt --svg out/mill-lane.svg
+It prints a *report* of the levels, and draws the sewer from the side on an SVG *sheet*. If the sewer
+arrives too low for the plant, both name the constraint that forced it down, and any drains to pump.
 
-To see a line that's too low, raise the plant's inlet:
-
-    sed 's/invert 48.20/invert 48.60/' examples/mill-lane.txt | out/long-section - --svg out/low.svg
-
-`--svg -` prints the sheet in place of the report. The exit code is 0 if the sewer reaches the
-plant, 1 if it's too low, 2 for a mistake in the survey or the command, and 3 if output was lost.
-
-The sheet replaces a file only if it's empty, or begins with `<svg` after any byte order mark, white
-space and one `<?xml …?>` declaration. Any other file is left untouched, with exit code 2, even an
-SVG that begins with a comment.
-
-## What to watch for
-- **List a main under each pipe that it crosses.** A pipe is kept clear only of the crossings that are
-  listed under it.
-- **Run the program again after each change.** The reasons may not name everything that holds a line
-  too low, such as a second branch.
-- **Give different names to two crossings of one pipe that have the same `at`.** The reasons give only
-  a name and a distance, so they don't tell two such crossings apart if they share a name.
-- The program doesn't check that the pipes are large enough for the flow.
-
-## The survey
+## A first sewer
+This survey is in `examples/back-lane.txt`. It has two pipes, which lead from manhole A through B to
+the plant. Sizes and walls are in millimeters, and levels and distances are in meters. An *invert* is
+the level of the inside bottom of a pipe, and its *crown* is the inside top. The *cover* is the least
+soil over a pipe, and the *clearance* is the least gap between it and a cable or a main.
 
     title Back Lane
     cover 1.2
@@ -44,6 +28,65 @@ SVG that begins with a comment.
       crossing "Gas main" at 12 top 50.3 size 180
     drain School into B invert 50.4 size 150
 
+Build the program once, and then run it on the survey:
+
+    stet release -o out/long-section
+    out/long-section examples/back-lane.txt --svg out/back-lane.svg
+
+That saves the sheet as `out/back-lane.svg`, which you can open in a browser, and prints this report:
+
+    Back Lane
+
+    DRAINS BY GRAVITY: the pipe from B reaches Works at 49.091, 0.591 above the inlet at 48.500.
+
+    Run 1: A to Works
+
+    Manhole  Distance  Ground level  Invert in  Invert out   Drop  Trench depth in  Trench depth out
+    A           0.000        52.400          -      50.141      -                -             2.259
+    B          45.000        51.900     49.691      49.691  0.000            2.209             2.209
+    Works     105.000        51.500     49.091           -      -            2.409                 -
+
+    Pipe        Size (mm)  Length   Fall    Slope  Deepest trench
+    A to B            150  45.000  0.450  1:100.0           2.259
+    B to Works        150  60.000  0.600  1:100.0           2.409
+
+    Gas main at 57.000, top 50.300: the sewer passes under it, 0.388 clear (needs 0.300).
+    Drain from Cellar at 30.000: it arrives at 49.991, 0.000 above the sewer's crown.
+    Drain from School into B: it arrives at 50.400, 0.709 above the outlet.
+
+The verdict comes first, and says whether the sewer reaches the plant. Each pipe that ends at the
+plant gets one, for the *line* of all the pipes that drain through it.
+
+The tables follow, one pair for each *run*. A run is a chain of pipes from the top of a branch down to
+the plant, or to the manhole where it joins another run. A pipe's *fall* is the height that it loses
+along its length, and a *drop* is the height that's lost inside a manhole. Here the sewer drops at B
+to get under the gas main. The last lines give the gap at each crossing and drain, with its distance
+from the top of the run.
+
+`examples/mill-lane.txt` is a larger sewer, with three runs. To see a line that's too low, raise its
+plant's inlet:
+
+    sed 's/invert 48.20/invert 48.60/' examples/mill-lane.txt | out/long-section - --svg out/low.svg
+
+## What to watch for
+- **List a main under each pipe that it crosses.** A pipe is kept clear only of the crossings that are
+  listed under it.
+- **Run the program again after each change.** The reasons may not name everything that holds a line
+  too low, such as a second branch.
+- **Give different names to two crossings of one pipe that have the same `at`.** The reasons give only
+  a name and a distance, so they don't tell two such crossings apart if they share a name.
+- The program doesn't check that the pipes are large enough for the flow.
+
+## The command
+Give `-` as the survey to read it from standard input. `--svg -` prints the sheet in place of the
+report. The exit code is 0 if the sewer reaches the plant, 1 if it's too low, 2 for a mistake in the
+survey or the command, and 3 if output was lost. The sheet is saved even if the sewer is too low.
+
+The sheet replaces a file only if it's empty, or begins with `<svg` after any byte order mark, white
+space and one `<?xml …?>` declaration. Any other file is left untouched, with exit code 2, even an
+SVG that begins with a comment.
+
+## The survey
 `size`, `wall`, `width` and `shaft` are in whole millimeters. Other numbers are in meters, to three
 decimals. A word that starts with `#` begins a comment. Put a name in quotes if it has spaces or
 starts with `#`, and likewise a title such as `"Phase #2"`. A line with `at` belongs to the pipe
@@ -67,6 +110,7 @@ above it, and `at` is measured from its upstream manhole. Other lines can come i
 | `drain NAME at M invert M size MM [length M slope SLOPE] [confirmed]` | A house's drain or an old sewer. It starts at the level `invert`, and *arrives* lower by its fall over `length` at `slope`, rounded up to a millimeter. The sewer's crown is no higher than that. `size` is its inside diameter, and needs no `size` line. |
 | `drain NAME into MANHOLE …` | The same, but as an inlet of a manhole other than the plant, so `step` and `match crowns` apply. |
 
+## What's refused
 A plant is refused if its invert is above its own ground, or more than 10 m below it, unless it's
 `confirmed`. A wrong invert within 10 m below the ground goes unnoticed.
 
@@ -118,6 +162,13 @@ to 100 m each, on level ground or a hillside, with a ground level as often as ev
 smooth or rough. Longer pipes take longer, and no time is set for one of a kilometer or more.
 
 ## What's proved
+In short, it's proved that the levels keep your limits and pick up your drains, and that no other
+levels that do so would reach the plant higher. It's also proved that a line counts as too low exactly
+when it's below the inlet, and that the printed levels and falls agree to the millimeter. Parts of the
+reasons, the drains to pump and the refusals are proved, as set out below. The rest of those, the
+wording and the drawing are only tested, which means that they're tried on examples and on generated
+sewers.
+
 The proofs start from the manholes, pipes, drains and limits as they were read, and end at the
 numbers that are worked out from them. Reading the survey, and putting the right number and the right
 words in each place on the page, are only tested.
@@ -179,6 +230,7 @@ tested.
 ## What's only tested
 - Reading the survey, working out where each drain arrives, and putting the pipes in order. The order
   is also checked on every run.
+- Which of several mistakes is reported.
 - Which crossings are refused as too small, and the message.
 - Which crossings are refused as too near a shaft, and the message. The type of a pipe also rules out
   any that's too near its shafts, as they were read.

@@ -26,3 +26,19 @@ test "input that can't be used exits with 2" with scenarios {
     expect run_command("").exit_code == 2
   })
 }
+
+const readme: Str = embed "../README.md"
+const back_lane: Str = embed "../examples/back-lane.txt"
+
+fn as_code_block(text: Str) -> Text {
+  lines = text.lines().map(line => Text("    {line}".trim_end()))
+  "\n\n{lines.join("\n")}\n\n"
+}
+
+test "the survey in README.md gives the report that's shown there" with scenarios {
+  with_tool(() => {
+    outcome = run_command("- --svg out.svg", input: back_lane)
+    expect outcome.exit_code == 0 and readme.contains(as_code_block(back_lane))
+    expect readme.contains(as_code_block(outcome.stdout))
+  })
+}
