@@ -59,9 +59,9 @@ plant gets one, for the *line* of all the pipes that drain through it.
 
 The tables follow, one pair for each *run*. A run is a chain of pipes from the top of a branch down to
 the plant, or to the manhole where it joins another run. A pipe's *fall* is the height that it loses
-along its length, and a *drop* is the height that's lost inside a manhole. Here the sewer drops at B
-to get under the gas main. The last lines give the gap at each crossing and drain, with its distance
-from the top of the run.
+along its length, and a *drop* is the height that's lost inside a manhole. The last lines give the gap
+at each crossing and drain, with distances from the top of the run. Here the cellar's drain has no
+height to spare, since it's what sets the sewer's depth.
 
 `examples/mill-lane.txt` is a larger sewer, with three runs. To see a line that's too low, raise its
 plant's inlet:
@@ -162,12 +162,11 @@ to 100 m each, on level ground or a hillside, with a ground level as often as ev
 smooth or rough. Longer pipes take longer, and no time is set for one of a kilometer or more.
 
 ## What's proved
-In short, it's proved that the levels keep your limits and pick up your drains, and that no other
-levels that do so would reach the plant higher. It's also proved that a line counts as too low exactly
-when it's below the inlet, and that the printed levels and falls agree to the millimeter. Parts of the
-reasons, the drains to pump and the refusals are proved, as set out below. The rest of those, the
-wording and the drawing are only tested, which means that they're tried on examples and on generated
-sewers.
+In short, it's proved that the levels keep your limits and pick up your drains, and that no others in
+whole millimeters could do so and reach the plant higher. It's also proved that a line counts as too
+low exactly when it's below the inlet, and that the printed levels and falls agree to the millimeter.
+The reasons, the drains to pump and the refusals are partly proved, as set out below. Reading the
+survey, the wording and the drawing are only tested, on examples and on generated sewers.
 
 The proofs start from the manholes, pipes, drains and limits as they were read, and end at the
 numbers that are worked out from them. Reading the survey, and putting the right number and the right
