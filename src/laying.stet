@@ -175,8 +175,10 @@ fn highest_with_fall(pipe: Pipe, ceiling: Int, fall: Distance, dip_point: Ground
   loop {
     decreases start + max_level
 
-    // The pipe stays buried, and never goes past a start that would have been clear.
+    // The pipe stays buried.
     invariant start <= ceiling and is_covered(pipe, start, start - fall)
+
+    // It never goes past a start that would have been clear, so it stops at the highest.
     invariant every other: Int, end: Int {
       if other <= ceiling and other - end == fall and is_clear(pipe, other, end) { other <= start }
     }
